@@ -1,0 +1,40 @@
+const middle = Pose { bearing: 900, depth: 200, turn: 0 }
+
+fn stack_of(covers: [Int]) -> Layout {
+  Layout.of(covers.map(cover => Laid { cover, pose: middle }))
+}
+
+fn order(layout: Layout) -> List<Int> { layout.layers.map(laid => laid.cover) }
+
+test "a new cover goes on the outside, and a moved one keeps its layer" {
+  var layout = stack_of([4, 2, 7])
+  layout.lay(2, middle.shifted(50, 0))
+  expect order(layout) == [4, 2, 7]
+  expect layout.pose_of(2)?.bearing == 950
+}
+
+test "a cover that's listed twice is only laid once" { expect order(stack_of([1, 2, 1])) == [1, 2] }
+
+test "restacking stops at the innermost and outermost layers" {
+  var layout = stack_of([4, 2, 7])
+  layout.restack(4, 1)
+  expect order(layout) == [2, 4, 7]
+  layout.restack(7, -3)
+  expect order(layout) == [7, 2, 4]
+  layout.restack(2, 9)
+  expect order(layout) == [7, 4, 2]
+}
+
+test "a cover that isn't on the tent can't be restacked or taken off" {
+  var layout = stack_of([4, 2])
+  layout.restack(9, 0)
+  layout.take_off(9)
+  expect order(layout) == [4, 2]
+  layout.take_off(4)
+  expect order(layout) == [2]
+}
+
+test "a pose goes round the tent and turns without end, but stops at the peak and the hem" {
+  expect middle.shifted(1000, 500) == Pose { bearing: 100, depth: 400, turn: 0 }
+  expect middle.shifted(-1000, -500).turned(-5) == Pose { bearing: 1700, depth: 0, turn: 355 }
+}
