@@ -132,7 +132,7 @@ pub spec fn is_explained(run: Run, track: [Water], step: Int) -> Bool {
 
 // The layer `over` has an upper edge at `edge`. The water came to it on a lower layer, and has been
 // beneath it all the way to `step`.
-spec fn slipped_under(run: Run, track: [Water], over: Int, edge: Int, step: Int) -> Bool {
+pub spec fn slipped_under(run: Run, track: [Water], over: Int, edge: Int, step: Int) -> Bool {
   1 <= edge <= step and not run.has(over, edge - 1) and every passed in edge..=step {
     run.has(over, passed) and is_beneath(track, passed - 1, over)
   }
