@@ -1,0 +1,56 @@
+// The covers as they lie on the unrolled cone. The board and the standing tent are both drawn from
+// this one picture, so they can't disagree.
+import browser
+import math { pi }
+import vectors { vec2 }
+import ../rules/cone { half_circle, hem_depth, smoke_hole_depth }
+import ../rules/cover { Cover }
+import ../rules/layout { Layout, Pose }
+import ./cover_art
+import ./surface { Pen }
+
+// The picture goes this far past the half disc's two edges, where the tent carries on.
+pub const overlap = 26.0
+
+const width = 2.0 * hem_depth
+const height = hem_depth + overlap
+const pixels_per_unit = 2.0
+
+var canvas = surface.blank(width * pixels_per_unit, height * pixels_per_unit)
+var painted: (List<Cover>, Layout)? = none
+
+// Paints the picture again, unless it already shows this.
+pub fn update(covers: List<Cover>, layout: Layout) {
+  if @painted is some(last) and last.1 == layout and last.0 == covers { return }
+  @painted = (covers, layout)
+
+  pen = surface.wiped(@canvas, width, vec2(hem_depth, overlap))
+  pen.save()
+  pen.begin_path()
+  surface.add_circle(pen, vec2(0.0, 0.0), hem_depth)
+  surface.add_circle(pen, vec2(0.0, 0.0), smoke_hole_depth)
+  pen.clip(:evenodd)
+  for laid in layout.layers {
+    // Half a turn of the half disc is once round the tent, so this draws what's across the join.
+    for laps in [0.0, pi] { lay(pen, covers[laid.cover], laid.pose, laps) }
+  }
+
+  pen.restore()
+}
+
+fn lay(pen: Pen, cover: Cover, pose: Pose, further_round: F64) {
+  pen.save()
+  pen.rotate(cone.radians(F64(half_circle - pose.bearing)) + further_round)
+
+  // As in the rules, a cover reaches at most halfway round the tent.
+  pen.begin_path()
+  pen.rect(-hem_depth, 0, width, hem_depth)
+  pen.clip()
+  pen.translate(0, pose.depth)
+  pen.rotate(F64(pose.turn).to_radians())
+  cover_art.draw(pen, cover)
+  pen.restore()
+}
+
+// Draws the picture with the peak at the pen's origin.
+pub fn draw(pen: Pen) { pen.draw_image(@canvas, -hem_depth, -overlap, width, height) }
