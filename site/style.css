@@ -12,7 +12,7 @@
   --dry: #8fdc9a;
 }
 
-body { background: var(--night) }
+html, body { background: var(--night) }
 
 main {
   display: grid;
@@ -39,4 +39,16 @@ canvas { display: block; width: 100% }
 
 .work { grid-area: work }
 .work hgroup p { color: var(--muted-foreground) }
-#board { aspect-ratio: 900 / 520 }
+#board { aspect-ratio: 900 / 520; cursor: grab; touch-action: none; user-select: none }
+#board.holding { cursor: grabbing }
+
+.sledge { display: flex; flex-wrap: wrap; justify-content: center; align-items: center; min-height: 104px; padding: 4px 8px }
+.sledge p { color: var(--muted-foreground); text-align: center }
+.sledge button { display: grid; justify-items: center; flex: 0 1 6.4rem; min-width: 4.6rem; padding: 2px; border-radius: 8px; cursor: grab; touch-action: none; user-select: none }
+.sledge button:hover { background: var(--panel-edge) }
+.sledge button.lifted { opacity: 0.3 }
+.sledge .thumbnail { width: 72px }
+.sledge small { font-size: 0.75rem; white-space: nowrap }
+.carried { position: fixed; z-index: 5; width: 130px; translate: -50% -50%; pointer-events: none }
+
+.camp { grid-area: camp }

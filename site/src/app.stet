@@ -1,6 +1,7 @@
 import ./game
 import ./rules/camp { Camp, story }
 import ./views/board_view { Board }
+import ./views/sledge { Sledge }
 
 view Page() {
   <main>
@@ -14,6 +15,10 @@ view Page() {
         <p>{story(game.camp)}</p>
       </hgroup>
       <Board/>
+      <Sledge/>
+    </section>
+    <section class="camp panel" aria-label="The weather">
+      <p id="coverage">"{game.percent_covered}% covered"</p>
     </section>
   </main>
 }

@@ -1,0 +1,61 @@
+// Helpers for page tests. Points are on the unrolled cone, with the peak at (0, 0).
+import test_tabs { BrowserTab, TestColor, css, open_tab, wait }
+
+pub fn open_camp(title: Str) -> BrowserTab {
+  tab = open_tab("/")
+  tab.resize(1280, 800)
+  tab.set_frame_rate(4)
+  tab.click(title)
+  tab
+}
+
+// Pixels from the board's top left corner.
+pub fn on_board(tab: BrowserTab, x: F64, y: F64) -> (F64, F64) {
+  scale = tab.bounding_box(css("#board")).width / 900.0
+  ((x + 450.0) * scale, (y + 66.0) * scale)
+}
+
+pub fn point_at(tab: BrowserTab, x: F64, y: F64) {
+  (across, down) = on_board(tab, x, y)
+  tab.point_at(css("#board"), across, down)
+}
+
+pub fn press_at(tab: BrowserTab, x: F64, y: F64) {
+  point_at(tab, x, y)
+  tab.pointer_down()
+}
+
+pub fn drag(tab: BrowserTab, from: (F64, F64), to: (F64, F64)) {
+  press_at(tab, from.0, from.1)
+  point_at(tab, to.0, to.1)
+  tab.pointer_up()
+}
+
+pub fn lay(tab: BrowserTab, cover: Str, x: F64, y: F64) {
+  tab.point_at("Lay {cover}", 30.0, 30.0)
+  tab.pointer_down()
+  point_at(tab, x, y)
+  tab.pointer_up()
+}
+
+pub fn sledge(tab: BrowserTab) -> List<Text> { tab.texts(css(".sledge small")) }
+
+pub fn coverage(tab: BrowserTab) -> Text { tab.texts(css("#coverage")).join("") }
+
+// What the board shows at a point.
+pub fn seen_at(tab: BrowserTab, x: F64, y: F64) -> Look {
+  wait(300ms)
+  (across, down) = on_board(tab, x, y)
+  look_of(tab.color_at(css("#board"), across, down))
+}
+
+pub type Look = bare | red | ochre | olive | other
+
+pub fn look_of(color: TestColor) -> Look {
+  TestColor { r, g, b, a: _ } = color
+  if r + g + b < 70 { return :bare }
+  if r > 2 * g and r > 2 * b { return :red }
+  if r > g + 20 and g > b + 65 { return :ochre }
+  if g > r and r > b + 15 { return :olive }
+  :other
+}

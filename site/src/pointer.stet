@@ -1,0 +1,76 @@
+// Follows the one pointer that's dragging a cover, whether it began on the board or the sledge.
+import page
+import vectors { vec2 }
+import ./game
+import ./paint/board
+import ./rules/cone { Point }
+import ./rules/hand { Hand }
+
+// A press only becomes a drag after this many pixels, so that choosing a cover doesn't shift it.
+const slack = 4.0
+
+var dragging_id = 0
+var pressed_at = vec2(0.0, 0.0)
+
+// Where the pointer is in the window, if the latest press has become a drag.
+pub var dragged_to: Point? = none
+
+pub fn press_board(event: PointerEvent) {
+  if not is_free(event) { return }
+  point = board.point_at(event.x, event.y, event.width)
+  reach = (if event.touch { 22.0 } else { 14.0 }) * board.width / event.width
+  found = on_handle(point, reach) else Hand.on_cover(game.layout, game.kit.shapes(), point)
+  if found is some(hand) { begin(hand, event) } else { game.choose(none) }
+}
+
+fn on_handle(point: Point, reach: F64) -> Hand? {
+  Hand.on_handle(game.layout, (try game.chosen).cover, point, reach)
+}
+
+pub fn press_sledge(cover: Int, event: PointerEvent) {
+  if is_free(event) {
+    begin(Hand.from_sledge(cover, game.kit.covers[cover].askew), event)
+  }
+}
+
+// A click lays a cover, unless it's only the end of a drag that came back to the sledge.
+pub fn click_sledge(cover: Int, event: PointerEvent) {
+  is_by_key = event.click_count == 0
+  if is_by_key or @dragged_to is none { game.bring_from_sledge(cover) }
+}
+
+fn is_free(event: PointerEvent) -> Bool { event.button == 0 and game.held is none }
+
+fn begin(hand: Hand, event: PointerEvent) {
+  @dragging_id = event.id
+  @pressed_at = vec2(event.client_x, event.client_y)
+  @dragged_to = none
+  game.take_hold(hand)
+}
+
+fn is_dragging(event: PointerEvent) -> Bool { game.held is not none and event.id == @dragging_id }
+
+pub fn move(event: PointerEvent) {
+  at = vec2(event.client_x, event.client_y)
+  if not is_dragging(event) { return }
+  if @dragged_to is none and (at - @pressed_at).length() < slack { return }
+  @dragged_to = at
+  box = page.rect("#board") else return
+  game.move_hand(board.point_at(at.x - box.x, at.y - box.y, box.width))
+}
+
+pub fn release(event: PointerEvent) {
+  if is_dragging(event) { game.let_go() }
+}
+
+pub fn cancel(event: PointerEvent) {
+  if is_dragging(event) { game.cancel_hold() }
+}
+
+// A button that's let go in another window may never be reported.
+task cancel_on_leaving {
+  loop {
+    await Window.wait_for(["blur"])
+    game.cancel_hold()
+  }
+}

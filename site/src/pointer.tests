@@ -1,0 +1,76 @@
+import test_tabs { css }
+import ./playing { coverage, drag, lay, on_board, open_camp, point_at, seen_at, sledge }
+
+with test_tabs
+
+test "a cover is dragged from the sledge to where it's dropped" {
+  tab = open_camp("Calving Ground")
+  expect sledge(tab) == ["Fawn hide", "Ochre canvas"] and seen_at(tab, 60.0, 350.0) == :bare
+  lay(tab, "Ochre canvas", 150.0, 260.0)
+  expect sledge(tab) == ["Fawn hide"] and seen_at(tab, 60.0, 350.0) == :ochre
+  lay(tab, "Fawn hide", 70.0, 121.0)
+  expect coverage(tab) == "100% covered"
+}
+
+test "the knob turns a cover, and coverage is the share of the tent's area" {
+  tab = open_camp("River Crossing")
+  expect coverage(tab) == "0% covered"
+
+  // The canvas comes on turned by 210 degrees, so its knob is below and left of its middle.
+  lay(tab, "Olive canvas", 0.0, 300.0)
+  drag(tab, (-25.0, 343.0), (0.0, 100.0))
+  drag(tab, (0.0, 300.0), (0.0, 270.0))
+
+  // It's now upright and wholly on the tent. It was cut to 62 of the 180 degrees between depths of
+  // 200 and 430, and (430² - 200²) / (400² - 40²) × 62 / 180 is 31.5%.
+  expect coverage(tab) == "31% covered"
+}
+
+test "a cover that's dragged past one edge comes back at the other" {
+  tab = open_camp("Calving Ground")
+  lay(tab, "Ochre canvas", 150.0, 260.0)
+  expect seen_at(tab, -340.0, 40.0) == :olive
+  drag(tab, (150.0, 260.0), (298.0, -30.0))
+  expect seen_at(tab, -340.0, 40.0) == :ochre and seen_at(tab, 340.0, 40.0) == :ochre
+  expect seen_at(tab, 60.0, 350.0) == :bare
+}
+
+test "a cover that's dragged off the tent goes back on the sledge" {
+  tab = open_camp("Calving Ground")
+  expect seen_at(tab, -82.0, 98.0) == :red
+  drag(tab, (-82.0, 98.0), (-400.0, 400.0))
+  expect sledge(tab) == ["Red blanket", "Fawn hide", "Ochre canvas"]
+  expect seen_at(tab, -82.0, 98.0) == :bare
+}
+
+test "a click lays a cover, but a drag that comes back to the sledge doesn't" {
+  tab = open_camp("Calving Ground")
+  tab.point_at("Lay Ochre canvas", 30.0, 30.0)
+  tab.pointer_down()
+  point_at(tab, 0.0, 200.0)
+  tab.point_at("Lay Ochre canvas", 30.0, 30.0)
+  expect tab.count(css(".carried")) == 1
+  tab.pointer_up()
+  expect sledge(tab) == ["Fawn hide", "Ochre canvas"] and tab.count(css(".carried")) == 0
+  tab.click("Lay Ochre canvas")
+  tab.press_in("Lay Fawn hide", "enter")
+  expect sledge(tab) == []
+}
+
+test "a second finger can't take over a drag, and a canceled touch puts the cover back" {
+  tab = test_tabs.open_blank_tab()
+  tab.add_touch_screen()
+  tab.visit("/")
+  before = coverage(tab)
+  (red, gap, olive) =
+    (on_board(tab, -82.0, 98.0), on_board(tab, 120.0, 220.0), on_board(tab, -340.0, 40.0))
+  tab.finger_down(css("#board"), red.0, red.1)
+  tab.finger_move(css("#board"), gap.0, gap.1)
+  during = coverage(tab)
+  tab.finger_down(css("#board"), olive.0, olive.1, finger: 2)
+  tab.finger_move(css("#board"), red.0, red.1, finger: 2)
+  tab.finger_up(finger: 2)
+  expect coverage(tab) == during and during != before
+  tab.cancel_touch()
+  expect coverage(tab) == before
+}

@@ -1,0 +1,67 @@
+// A cover that the player has hold of. Nothing changes for good until it's let go.
+import vectors { vec2 }
+import ./cone { Point, hem_depth }
+import ./footprint
+import ./layout { Layout, Pose }
+import ./shape { Shape }
+
+// A cover that's dragged this far past the hem is on its way back to the sledge.
+const letting_go_depth = hem_depth + 48.0
+const knob_distance = 50.0
+
+// `grip` is the point of the cover that follows the pointer.
+pub type Hold = sliding(grip: Point) | turning
+
+pub data Hand { cover: Int, pose: Pose, hold: Hold, is_over_tent: Bool = true }
+
+// The chosen cover has a handle at its middle, so that it can be moved even if it's buried, and a
+// knob to turn it by.
+pub fn middle(pose: Pose) -> Point { footprint.unrolled(pose, vec2(0.0, 0.0)) }
+pub fn knob(pose: Pose) -> Point { footprint.unrolled(pose, vec2(0.0, -knob_distance)) }
+
+// Where a cover goes when it first comes off the sledge.
+pub fn first_pose(askew: Int) -> Pose { Pose { bearing: 900, depth: 230, turn: 0 }.turned(askew) }
+
+pub fn Hand.from_sledge(cover: Int, askew: Int) -> Hand {
+  Hand { cover, pose: first_pose(askew), hold: :sliding(vec2(0.0, 0.0)), is_over_tent: false }
+}
+
+// Takes a cover by whichever of its handles is within `reach` of a point.
+pub fn Hand.on_handle(layout: Layout, cover: Int, point: Point, reach: F64) -> Hand? {
+  pose = try layout.pose_of(cover)
+  (to_knob, to_middle) = ((point - knob(pose)).length(), (point - middle(pose)).length())
+  if min(to_knob, to_middle) > reach { return none }
+  if to_knob < to_middle { return Hand { cover, pose, hold: :turning } }
+  Hand { cover, pose, hold: :sliding(footprint.grip_at(pose, point)) }
+}
+
+// Takes the cover that shows at a point.
+pub fn Hand.on_cover(layout: Layout, shapes: [Shape], point: Point) -> Hand? {
+  if not cone.is_on_tent(point) { return none }
+  cover = try footprint.cover_at(layout, shapes, point)
+  pose = try layout.pose_of(cover)
+  Hand { cover, pose, hold: :sliding(footprint.grip_at(pose, point)) }
+}
+
+pub fn Hand.follow(edit self, point: Point) {
+  match copy @hold {
+    :sliding(grip) => {
+      @pose = footprint.dragged(@pose, grip, point)
+      @is_over_tent = point.length() <= letting_go_depth
+    }
+    :turning => {
+      (from, to) = (knob(@pose) - middle(@pose), point - middle(@pose))
+      degrees = from.cross(to).atan2(from.dot(to)).to_degrees()
+      @pose = @pose.turned(degrees.round().to_int_clamped(-180, 180))
+    }
+  }
+}
+
+// How the tent would be if the cover were let go now.
+pub fn Hand.let_go(self, take layout: Layout) -> Layout {
+  claim result.pose_of(@cover) == (if @is_over_tent { some(@pose) } else { none })
+
+  var after = layout
+  if @is_over_tent { after.lay(@cover, @pose) } else { after.take_off(@cover) }
+  after
+}

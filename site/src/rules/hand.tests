@@ -1,0 +1,34 @@
+import ./layout { Laid }
+
+const front = Pose { bearing: 900, depth: 200, turn: 0 }
+const shapes = [Shape.rectangle(60.0, 60.0), Shape.rectangle(200.0, 500.0)]
+
+fn buried() -> Layout {
+  Layout.of([Laid { cover: 0, pose: front }, Laid { cover: 1, pose: front }])
+}
+
+test "a buried cover can only be taken by its handle" {
+  expect Hand.on_cover(buried(), shapes, vec2(5.0, 200.0))?.cover == 1
+  expect Hand.on_handle(buried(), 0, vec2(5.0, 200.0), 15.0)?.cover == 0
+  expect Hand.on_handle(buried(), 0, vec2(25.0, 200.0), 15.0) is none
+}
+
+test "what's folded back at the smoke hole or the hem can't be taken" {
+  expect Hand.on_cover(buried(), shapes, vec2(0.0, each(20.0, 420.0))) is none
+}
+
+test "the knob turns a cover to point at the pointer" {
+  var hand = Hand.on_handle(buried(), 0, vec2(0.0, 150.0), 15.0) else panic("there's a knob")
+  hand.follow(vec2(300.0, 200.0))
+  expect hand.pose == Pose { ..front, turn: 90 }
+  hand.follow(vec2(-10.0, 190.0))
+  expect hand.pose == Pose { ..front, turn: 315 }
+}
+
+test "a cover that's dragged off and back on again keeps its layer" {
+  var hand = Hand.on_handle(buried(), 0, vec2(0.0, 200.0), 15.0) else panic("there's a handle")
+  hand.follow(vec2(0.0, 470.0))
+  expect not hand.let_go(buried()).has(0)
+  hand.follow(vec2(0.0, 300.0))
+  expect hand.let_go(buried()).layers[0] == Laid { cover: 0, pose: Pose { ..front, depth: 300 } }
+}
