@@ -37,10 +37,16 @@ canvas { display: block; width: 100% }
 
 .panel { border: 1px solid var(--panel-edge); border-radius: 12px; background: var(--panel) }
 
-.work { grid-area: work }
+.work { grid-area: work; display: grid; grid-template-columns: minmax(0, 1fr); gap: 8px }
+.work > header { display: flex; justify-content: space-between; align-items: start; gap: 12px }
+.work h2 { color: var(--primary-text); font-family: var(--font-heading); font-size: 1.3rem }
 .work hgroup p { color: var(--muted-foreground) }
 #board { aspect-ratio: 900 / 520; cursor: grab; touch-action: none; user-select: none }
 #board.holding { cursor: grabbing }
+
+.tools { display: flex; flex: none; align-items: center; justify-content: center; gap: 6px }
+#chosen { width: 13rem; color: var(--muted-foreground) }
+#chosen strong { color: var(--foreground) }
 
 .sledge { display: flex; flex-wrap: wrap; justify-content: center; align-items: center; min-height: 104px; padding: 4px 8px }
 .sledge p { color: var(--muted-foreground); text-align: center }
@@ -50,5 +56,13 @@ canvas { display: block; width: 100% }
 .sledge .thumbnail { width: 72px }
 .sledge small { font-size: 0.75rem; white-space: nowrap }
 .carried { position: fixed; z-index: 5; width: 130px; translate: -50% -50%; pointer-events: none }
+
+.layers { grid-area: layers; display: grid; gap: 6px; padding: 12px 8px }
+.layers > :is(h2, p) { padding-inline: 6px }
+.layers p { color: var(--muted-foreground) }
+.layers .side { font-size: 0.75rem; letter-spacing: 0.04em; text-transform: uppercase }
+.layers button.plain { display: flex; flex: 1; align-items: center; gap: 8px; padding: 2px 6px; border-radius: 6px }
+.layers button[aria-pressed="true"] { background: #e3b04b2e; box-shadow: inset 0 0 0 1px var(--primary) }
+.layers .thumbnail { width: 36px }
 
 .camp { grid-area: camp }

@@ -1,25 +1,36 @@
+import widgets/tooltips
+import ./commands
 import ./game
+import ./pointer
 import ./rules/camp { Camp, story }
 import ./views/board_view { Board }
+import ./views/layers { Layers }
 import ./views/sledge { Sledge }
+import ./views/tools { CoverTools, HistoryTools }
 
 view Page() {
-  <main>
+  <main on.keydown={commands.press(event)} on.wheel={pointer.wheel(event)}>
     <header class="masthead">
       <h1>"Cover the Herders’ Tent"</h1>
       <Camps/>
     </header>
     <section class="work" aria-labelledby="camp">
-      <hgroup>
-        <h2 id="camp">{game.camp.title}</h2>
-        <p>{story(game.camp)}</p>
-      </hgroup>
+      <header>
+        <hgroup>
+          <h2 id="camp">{game.camp.title}</h2>
+          <p>{story(game.camp)}</p>
+        </hgroup>
+        <HistoryTools/>
+      </header>
       <Board/>
+      <CoverTools/>
       <Sledge/>
     </section>
+    <Layers/>
     <section class="camp panel" aria-label="The weather">
       <p id="coverage">"{game.percent_covered}% covered"</p>
     </section>
+    <tooltips.Tooltips/>
   </main>
 }
 

@@ -1,4 +1,5 @@
 // The camp that's being played, how its tent is covered, and what the player has hold of.
+import extra/undo { History }
 import ./rules/camp { Camp }
 import ./rules/cone { Point }
 import ./rules/coverage
@@ -13,6 +14,7 @@ pub var settled: Layout = Camp.calving.kit().start
 pub var held: Hand? = none
 pub live layout = if @held is some(held) { held.let_go(@settled) } else { @settled }
 
+pub var history = History<Layout>.new()
 var chosen_cover: Int? = none
 
 // The cover that the tools work on, with its pose. It's always one that's on the tent.
@@ -23,8 +25,10 @@ pub live runs = @kit.runs(@layout)
 pub live percent_covered = coverage.percent_covered(@runs)
 
 pub fn go_to(next: Camp) {
+  if next == @camp { return }
   @held = none
   @chosen_cover = none
+  @history.clear()
   @camp = next
   @settled = @kit.start
 }
@@ -56,7 +60,44 @@ pub fn bring_from_sledge(cover: Int) {
   change(it => it.lay(cover, pose))
 }
 
-// Every change to the tent comes through here. None is made in the middle of a drag.
+// Turns the chosen cover, even in the middle of a drag.
+pub fn turn(degrees: Int) {
+  if edit @held is some(hand) {
+    hand.pose = hand.pose.turned(degrees)
+  } else if copy @chosen is some(laid) {
+    change(it => it.lay(laid.cover, laid.pose.turned(degrees)))
+  }
+}
+
+pub fn nudge(round: Int, down: Int) {
+  laid = copy @chosen else return
+  change(it => it.lay(laid.cover, laid.pose.shifted(round, down)))
+}
+
+pub fn take_off() {
+  laid = copy @chosen else return
+  change(it => it.take_off(laid.cover))
+}
+
+pub fn restack(cover: Int, layer: Int) {
+  choose(cover)
+  change(it => it.restack(cover, layer))
+}
+
+pub fn shift_layer(outward: Int) {
+  cover = @chosen?.cover else return
+  if @settled.layer_of(cover) is some(layer) { restack(cover, layer + outward) }
+}
+
+pub fn start_over() {
+  start = copy @kit.start
+  change(it => it = start)
+}
+
+pub fn undo() { @history.undo(edit @settled) }
+pub fn redo() { @history.redo(edit @settled) }
+
+// Every step that can be undone comes through here. None is made in the middle of a drag.
 fn change(make_change: fn(edit Layout)) {
-  if @held is none { make_change(edit @settled) }
+  if @held is none { @history.change(edit @settled, make_change) }
 }

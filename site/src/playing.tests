@@ -59,3 +59,8 @@ pub fn look_of(color: TestColor) -> Look {
   if g > r and r > b + 15 { return :olive }
   :other
 }
+
+// The covers' names, from the outside in.
+pub fn layers(tab: BrowserTab) -> List<Text> { tab.texts(css(".layers .name")) }
+
+pub fn chosen(tab: BrowserTab) -> Text { tab.texts(css("#chosen")).join("") }

@@ -59,6 +59,13 @@ pub fn move(event: PointerEvent) {
   game.move_hand(board.point_at(at.x - box.x, at.y - box.y, box.width))
 }
 
+// The wheel turns a cover that's being dragged, and otherwise it scrolls the page.
+pub fn wheel(event: PointerEvent) {
+  if game.held is none { return }
+  event.prevent_default()
+  game.turn((event.dy / 12.0).round().to_int_clamped(-15, 15))
+}
+
 pub fn release(event: PointerEvent) {
   if is_dragging(event) { game.let_go() }
 }

@@ -1,0 +1,69 @@
+// Everything that a key or a toolbar button does. One table feeds both, so they can't disagree.
+import widgets/shortcuts
+import ./game
+
+pub table Command | label: Str                | keys: Str {
+  turn_left       | "Turn left"               | "q"
+  turn_right      | "Turn right"              | "e"
+  ease_left       | "Turn left a little"      | "shift+q"
+  ease_right      | "Turn right a little"     | "shift+e"
+  move_left       | "Move round to the left"  | "left"
+  move_right      | "Move round to the right" | "right"
+  move_up         | "Move toward the peak"    | "up"
+  move_down       | "Move toward the hem"     | "down"
+  lift            | "Lift over"               | "w"
+  tuck            | "Tuck under"              | "s"
+  take_off        | "Take off"                | "delete"
+  put_down        | "Let go of the cover"     | "escape"
+  undo            | "Undo"                    | "mod+z"
+  redo            | "Redo"                    | "mod+shift+z"
+  start_over      | "Start over"              | ""
+}
+
+pub fn Command.shortcut(self) -> shortcuts.Command<Command> {
+  shortcuts.Command { id: self, label: @label, keys: @keys }
+}
+
+pub live available = Command.all.filter(command => is_available(command))
+
+fn is_available(command: Command) -> Bool {
+  layer = game.layout.layer_of(game.chosen?.cover else -1)
+  match command {
+    :turn_left | :turn_right | :ease_left | :ease_right | :put_down =>
+      layer is not none or game.held is not none
+    _ if game.held is not none => false
+    :move_left | :move_right | :move_up | :move_down | :take_off => layer is not none
+    :lift => layer is some(at) and at < game.layout.layers.size - 1
+    :tuck => layer is some(at) and at > 0
+    :undo => game.history.can_undo()
+    :redo => game.history.can_redo()
+    :start_over => game.layout != game.kit.start
+  }
+}
+
+pub fn run(command: Command) {
+  match command {
+    :turn_left => game.turn(-15)
+    :turn_right => game.turn(15)
+    :ease_left => game.turn(-3)
+    :ease_right => game.turn(3)
+    :move_left => game.nudge(-15, 0)
+    :move_right => game.nudge(15, 0)
+    :move_up => game.nudge(0, -6)
+    :move_down => game.nudge(0, 6)
+    :lift => game.shift_layer(1)
+    :tuck => game.shift_layer(-1)
+    :take_off => game.take_off()
+    :put_down => if game.held is none { game.choose(none) } else { game.cancel_hold() }
+    :undo => game.undo()
+    :redo => game.redo()
+    :start_over => game.start_over()
+  }
+}
+
+var listener = shortcuts.Listener()
+
+pub fn press(event: KeyEvent) {
+  offered = @available.map(command => command.shortcut())
+  if @listener.press(event, offered) is some(command) { run(command) }
+}

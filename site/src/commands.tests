@@ -1,0 +1,98 @@
+import test_tabs { css }
+import ./playing {
+  chosen, coverage, drag, lay, layers, open_camp, point_at, press_at, seen_at, sledge,
+}
+
+with test_tabs
+
+test "tucking a cover under another changes which one shows" {
+  tab = open_camp("Calving Ground")
+  expect layers(tab) == ["Red blanket", "Cream canvas", "Olive canvas"]
+  expect seen_at(tab, -205.0, 25.0) != :olive and tab.is_disabled("Tuck under")
+  tab.click("Olive canvas")
+  expect tab.is_disabled("Tuck under")
+  tab.click("Lift over")
+  tab.press("w")
+  expect layers(tab) == ["Olive canvas", "Red blanket", "Cream canvas"]
+  expect seen_at(tab, -205.0, 25.0) == :olive and tab.is_disabled("Lift over")
+  tab.click("Tuck under")
+  expect layers(tab) == ["Red blanket", "Olive canvas", "Cream canvas"]
+}
+
+test "a row of the list is dragged to another layer" {
+  tab = open_camp("Calving Ground")
+  tab.point_at("Red blanket", 60.0, 20.0)
+  tab.pointer_down()
+  tab.point_at("Red blanket", 60.0, 30.0)
+  tab.point_at(css(".layers .side", text: "Inside, on the poles"), 60.0, -12.0)
+  test_tabs.wait(500ms)
+  tab.pointer_up()
+  expect layers(tab) == ["Cream canvas", "Olive canvas", "Red blanket"]
+}
+
+test "the keys that move a row of the list don't move its cover too" {
+  tab = open_camp("Calving Ground")
+  tab.click("Red blanket")
+  tab.focus(css(".layers li:first-child button:not(.plain)"))
+  for key in ["space", "down", "space"] { tab.press(key) }
+  expect layers(tab) == ["Cream canvas", "Red blanket", "Olive canvas"]
+  tab.click("Undo")
+  expect tab.is_disabled("Undo")
+}
+
+test "keys and buttons turn, move and take off the chosen cover" {
+  tab = open_camp("Calving Ground")
+  tab.click("Lay Ochre canvas")
+  tab.click("Turn right")
+  tab.press("shift+e")
+  expect chosen(tab) == "Ochre canvas turned 18°"
+  for key in ["q", "q", "shift+q", "e"] { tab.press(key) }
+  expect chosen(tab) == "Ochre canvas turned 0°" and seen_at(tab, 300.0, 190.0) == :olive
+  for _ in 0..10 { tab.press("right") }
+  expect seen_at(tab, 300.0, 190.0) == :ochre and seen_at(tab, 130.0, 365.0) == :bare
+  for _ in 0..8 { tab.press("down") }
+  expect seen_at(tab, 130.0, 365.0) == :ochre
+  tab.press("delete")
+  expect sledge(tab) == ["Fawn hide", "Ochre canvas"] and chosen(tab) == "Pick a cover to work on"
+}
+
+test "a whole drag is one step to undo, and merely picking a cover is none" {
+  tab = open_camp("Calving Ground")
+  drag(tab, (-82.0, 98.0), (-81.0, 99.0))
+  expect chosen(tab) == "Red blanket turned 0°" and tab.is_disabled("Undo")
+  before = coverage(tab)
+  press_at(tab, -82.0, 98.0)
+  point_at(tab, 0.0, 200.0)
+  tab.press("e")
+  point_at(tab, 120.0, 220.0)
+  tab.pointer_up()
+  after = coverage(tab)
+  tab.press("ctrl+z")
+  expect coverage(tab) == before and after != before and tab.is_disabled("Undo")
+  tab.click("Redo")
+  expect coverage(tab) == after and chosen(tab) == "Red blanket turned 15°"
+}
+
+test "Escape gives up a drag, and other keys wait for it to end" {
+  tab = open_camp("Calving Ground")
+  lay(tab, "Fawn hide", 70.0, 121.0)
+  before = coverage(tab)
+  press_at(tab, 120.0, 150.0)
+  point_at(tab, 150.0, 280.0)
+  for key in ["ctrl+z", "delete", "s", "escape"] { tab.press(key) }
+  point_at(tab, 0.0, 300.0)
+  tab.pointer_up()
+  expect coverage(tab) == before and layers(tab)[0] == "Fawn hide"
+}
+
+test "starting over can be undone, but not from another camp" {
+  tab = open_camp("Calving Ground")
+  expect tab.is_disabled("Start over")
+  tab.click("Lay Fawn hide")
+  tab.click("Start over")
+  expect sledge(tab) == ["Fawn hide", "Ochre canvas"]
+  tab.click("Undo")
+  expect sledge(tab) == ["Ochre canvas"]
+  tab.click("River Crossing")
+  expect tab.is_disabled("Undo") and tab.is_disabled("Redo") and layers(tab) == []
+}
