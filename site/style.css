@@ -61,8 +61,15 @@ canvas { display: block; width: 100% }
 .layers > :is(h2, p) { padding-inline: 6px }
 .layers p { color: var(--muted-foreground) }
 .layers .side { font-size: 0.75rem; letter-spacing: 0.04em; text-transform: uppercase }
-.layers button.plain { display: flex; flex: 1; align-items: center; gap: 8px; padding: 2px 6px; border-radius: 6px }
-.layers button[aria-pressed="true"] { background: #e3b04b2e; box-shadow: inset 0 0 0 1px var(--primary) }
+.layers button.plain { display: flex; flex: 1; justify-content: start; align-items: center; gap: 8px; padding: 0; white-space: nowrap }
+.layers ul { gap: 4px }
+.layers li { gap: 4px; padding: 3px 6px; border-color: var(--panel-edge); background: var(--night) }
+.layers li:has(.plain[aria-pressed="true"]) { border-color: var(--primary); background: #3a3626 }
 .layers .thumbnail { width: 36px }
 
-.camp { grid-area: camp }
+.camp { grid-area: camp; overflow: hidden }
+.scene { position: relative }
+#tent { aspect-ratio: 380 / 330; cursor: ew-resize; touch-action: pan-y; user-select: none }
+.scene button { position: absolute; bottom: 8px; border: 0; border-radius: 50%; background: #11181d99; color: white }
+.scene button:first-of-type { left: 8px }
+.scene button:last-of-type { right: 8px }

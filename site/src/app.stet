@@ -6,6 +6,7 @@ import ./rules/camp { Camp, story }
 import ./views/board_view { Board }
 import ./views/layers { Layers }
 import ./views/sledge { Sledge }
+import ./views/tent_view { Tent }
 import ./views/tools { CoverTools, HistoryTools }
 
 view Page() {
@@ -28,6 +29,7 @@ view Page() {
     </section>
     <Layers/>
     <section class="camp panel" aria-label="The weather">
+      <Tent/>
       <p id="coverage">"{game.percent_covered}% covered"</p>
     </section>
     <tooltips.Tooltips/>

@@ -19,10 +19,14 @@ const pixels_per_unit = 2.0
 var canvas = surface.blank(width * pixels_per_unit, height * pixels_per_unit)
 var painted: (List<Cover>, Layout)? = none
 
+// This goes up whenever the picture changes.
+pub var edition = 0
+
 // Paints the picture again, unless it already shows this.
 pub fn update(covers: List<Cover>, layout: Layout) {
   if @painted is some(last) and last.1 == layout and last.0 == covers { return }
   @painted = (covers, layout)
+  @edition += 1
 
   pen = surface.wiped(@canvas, width, vec2(hem_depth, overlap))
   pen.save()

@@ -3,23 +3,17 @@ import ../game
 import ../paint/board
 import ../paint/handles
 import ../paint/sheet
-import ../paint/surface
 import ../pointer
+import ./picture
 
 pub view Board() {
-  var canvas: HTMLCanvasElement? = none
-  var pixels = 900
-
-  fn watch(element: HTMLCanvasElement) {
-    @canvas = element
-    ResizeObserver(_ => @pixels = surface.pixel_width(element)).observe(element)
-  }
+  live canvas = picture.fitted(board.width, board.height, board.peak)
 
   task paint {
-    restart on @pixels, game.camp, game.layout, game.chosen
+    restart on @canvas.pixels_across, game.camp, game.layout, game.chosen
 
     await next_draw()
-    pen = surface.wiped(@canvas else return, board.width, board.peak)
+    pen = @canvas.wiped() else return
     sheet.update(game.kit.covers, game.layout)
     board.draw(pen)
     if game.chosen is some(laid) {
@@ -30,12 +24,12 @@ pub view Board() {
 
   <canvas
     id="board"
-    width={@pixels}
-    height={(F64(@pixels) * board.height / board.width).to_int_clamped(1, 2400)}
+    width={@canvas.pixels_across}
+    height={@canvas.pixels_down}
     role="img"
     aria-label="The tent, unrolled"
     class.holding={game.held is not none}
-    on.mount={watch(element)}
+    on.mount={@canvas.watch(element)}
     on.pointerdown={pointer.press_board(event)}
     on.pointermove={pointer.move(event)}
     on.pointerup={pointer.release(event)}

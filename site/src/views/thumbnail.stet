@@ -22,6 +22,7 @@ fn paint(canvas: HTMLCanvasElement, cover: Cover) {
   // A small cover isn't enlarged to fill the picture, so that a patch looks like one.
   width = max((high - low).max_abs_component() + 24.0, 340.0)
   pen = surface.wiped(canvas, width, (vec2(width, width) - low - high) / 2.0)
+  pen.image_smoothing_quality = :high
   pen.rotate(F64(cover.askew).to_radians())
   cover_art.draw(pen, cover)
 }

@@ -1,0 +1,18 @@
+import browser
+import ../paint/surface { Pen }
+import ../rules/cone { Point }
+
+// Keeps a canvas as sharp as the screen. Its drawings see it as `width` by `height` units.
+pub helper fitted(width: F64, height: F64, origin: Point) {
+  var element: HTMLCanvasElement? = none
+  pub var pixels_across = 1
+  pub live pixels_down = (F64(@pixels_across) * height / width).to_int_clamped(1, 2400)
+
+  pub fn watch(canvas: HTMLCanvasElement) {
+    @element = canvas
+    @pixels_across = surface.pixel_width(canvas)
+    ResizeObserver(_ => @pixels_across = surface.pixel_width(canvas)).observe(canvas)
+  }
+
+  pub fn wiped() -> Pen? { surface.wiped(try @element, width, origin) }
+}
