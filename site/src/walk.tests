@@ -34,3 +34,10 @@ test "dragging the standing tent turns it" {
   tab.point_at(css("#tent"), 100.0, 100.0)
   expect facing_me(tab, 0.8) == :olive
 }
+
+test "the sky is light at calving time, and dark in the polar night" {
+  tab = open_camp("Calving Ground")
+  expect tab.color_at(css("#tent"), 20.0, 4.0).b > 150
+  tab.click("Polar Night")
+  expect tab.color_at(css("#tent"), 20.0, 4.0).b < 80
+}

@@ -1,6 +1,7 @@
 import browser
 import icons { Icon }
 import ../game
+import ../paint/landscape
 import ../paint/sheet
 import ../paint/standing_tent { height, peak, width }
 import ../rules/cone
@@ -18,6 +19,7 @@ pub view Tent() {
     await next_draw()
     pen = @canvas.wiped() else return
     sheet.update(game.kit.covers, game.layout)
+    landscape.draw(pen, game.camp, F64(walk.facing))
     standing_tent.draw(pen, F64(walk.facing))
   }
 
