@@ -73,3 +73,20 @@ canvas { display: block; width: 100% }
 .scene button { position: absolute; bottom: 8px; border: 0; border-radius: 50%; background: #11181d99; color: white }
 .scene button:first-of-type { left: 8px }
 .scene button:last-of-type { right: 8px }
+
+.report { display: grid; gap: 10px; padding: 12px }
+.report > button { min-height: 42px; font-size: 1rem }
+.gauge { display: grid; grid-template-columns: 6.6rem 1fr; align-items: center; font-variant-numeric: tabular-nums }
+.gauge progress { width: 100% }
+#verdict { color: var(--muted-foreground) }
+.leaks, .legend { margin: 0; padding: 0; list-style: none }
+.leaks { max-height: 13.5rem; overflow-y: auto }
+.leaks li { margin: 0 }
+.leaks button { display: flex; justify-content: start; gap: 10px; width: 100%; padding: 5px 4px; border-radius: 6px; text-align: start; white-space: normal }
+.leaks button:hover { background: var(--panel-edge) }
+.leaks .number { display: grid; flex: none; place-items: center; width: 24px; height: 24px; border-radius: 50%; background: #d92d24; color: white; font-weight: 600 }
+.legend { display: flex; justify-content: space-between; color: var(--muted-foreground); font-size: 0.8rem }
+.legend li { margin: 0 }
+.legend li::before { content: ""; display: inline-block; width: 18px; margin: 0 6px 2px 0; border-top: 4px solid var(--rain) }
+.legend .under::before { border-top: 4px dotted #ffd23f }
+.legend .inside::before { border-color: var(--leak) }

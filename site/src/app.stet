@@ -5,6 +5,7 @@ import ./pointer
 import ./rules/camp { Camp, story }
 import ./views/board_view { Board }
 import ./views/layers { Layers }
+import ./views/report { Report }
 import ./views/sledge { Sledge }
 import ./views/tent_view { Tent }
 import ./views/tools { CoverTools, HistoryTools }
@@ -30,7 +31,7 @@ view Page() {
     <Layers/>
     <section class="camp panel" aria-label="The weather">
       <Tent/>
-      <p id="coverage">"{game.percent_covered}% covered"</p>
+      <Report/>
     </section>
     <tooltips.Tooltips/>
   </main>

@@ -1,6 +1,7 @@
 // Everything that a key or a toolbar button does. One table feeds both, so they can't disagree.
 import widgets/shortcuts
 import ./game
+import ./weather
 
 pub table Command | label: Str                | keys: Str {
   turn_left       | "Turn left"               | "q"
@@ -15,6 +16,7 @@ pub table Command | label: Str                | keys: Str {
   tuck            | "Tuck under"              | "s"
   take_off        | "Take off"                | "delete"
   put_down        | "Let go of the cover"     | "escape"
+  shower | "Start or stop the shower" | "r"
   undo            | "Undo"                    | "mod+z"
   redo            | "Redo"                    | "mod+shift+z"
   start_over      | "Start over"              | ""
@@ -31,6 +33,7 @@ fn is_available(command: Command) -> Bool {
   match command {
     :turn_left | :turn_right | :ease_left | :ease_right | :put_down =>
       layer is not none or game.held is not none
+    :shower => true
     _ if game.held is not none => false
     :move_left | :move_right | :move_up | :move_down | :take_off => layer is not none
     :lift => layer is some(at) and at < game.layout.layers.size - 1
@@ -55,6 +58,7 @@ pub fn run(command: Command) {
     :tuck => game.shift_layer(-1)
     :take_off => game.take_off()
     :put_down => if game.held is none { game.choose(none) } else { game.cancel_hold() }
+    :shower => weather.start_or_stop()
     :undo => game.undo()
     :redo => game.redo()
     :start_over => game.start_over()

@@ -64,3 +64,18 @@ pub fn look_of(color: TestColor) -> Look {
 pub fn layers(tab: BrowserTab) -> List<Text> { tab.texts(css(".layers .name")) }
 
 pub fn chosen(tab: BrowserTab) -> Text { tab.texts(css("#chosen")).join("") }
+
+pub fn shower(tab: BrowserTab) {
+  tab.click("Test shower")
+  wait(2.6s)
+}
+
+pub fn verdict(tab: BrowserTab) -> Text { tab.texts(css("#verdict")).join("") }
+
+pub fn leaks(tab: BrowserTab) -> List<Text> { tab.texts(css(".leaks .cause")) }
+
+// Covers the first camp's tent, but with the lower cover on the outside.
+pub fn lap_wrongly(tab: BrowserTab) {
+  lay(tab, "Fawn hide", 70.0, 121.0)
+  lay(tab, "Ochre canvas", 150.0, 260.0)
+}

@@ -4,18 +4,20 @@ import ../paint/board
 import ../paint/handles
 import ../paint/sheet
 import ../pointer
+import ../weather
 import ./picture
 
 pub view Board() {
   live canvas = picture.fitted(board.width, board.height, board.peak)
 
   task paint {
-    restart on @canvas.pixels_across, game.camp, game.layout, game.chosen
+    restart on @canvas.pixels_across, game.camp, game.layout, game.chosen, weather.is_raining, weather.seconds
 
     await next_draw()
     pen = @canvas.wiped() else return
     sheet.update(game.kit.covers, game.layout)
     board.draw(pen)
+    if weather.is_raining { picture.draw_water(pen, :unrolled, boldness: 1.0) }
     if game.chosen is some(laid) {
       handles.draw_outline(pen, game.kit.covers[laid.cover].shape, laid.pose)
       handles.draw(pen, laid.pose)

@@ -1,6 +1,10 @@
+// What the board and the standing tent have in common.
 import browser
 import ../paint/surface { Pen }
+import ../paint/viewpoint { Viewpoint }
+import ../paint/water
 import ../rules/cone { Point }
+import ../weather
 
 // Keeps a canvas as sharp as the screen. Its drawings see it as `width` by `height` units.
 pub helper fitted(width: F64, height: F64, origin: Point) {
@@ -15,4 +19,10 @@ pub helper fitted(width: F64, height: F64, origin: Point) {
   }
 
   pub fn wiped() -> Pen? { surface.wiped(try @element, width, origin) }
+}
+
+pub fn draw_water(pen: Pen, seen_from: Viewpoint, boldness: F64) {
+  sight = water.Sight { seen_from, reach: weather.reach, seconds: weather.seconds, boldness }
+  water.draw(pen, weather.trails, sight)
+  water.draw_markers(pen, weather.markers, sight)
 }

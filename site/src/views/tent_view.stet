@@ -3,9 +3,12 @@ import icons { Icon }
 import ../game
 import ../paint/landscape
 import ../paint/sheet
+import ../paint/sky
 import ../paint/standing_tent { height, peak, width }
+import ../paint/surface { Pen }
 import ../rules/cone
 import ../walk
+import ../weather
 import ./picture
 
 // The standing tent, which the player can walk round by dragging it.
@@ -14,13 +17,10 @@ pub view Tent() {
   var dragged_from: F64? = none
 
   task paint {
-    restart on @canvas.pixels_across, game.camp, game.layout, walk.facing
+    restart on @canvas.pixels_across, game.camp, game.layout, walk.facing, weather.is_raining, weather.seconds
 
     await next_draw()
-    pen = @canvas.wiped() else return
-    sheet.update(game.kit.covers, game.layout)
-    landscape.draw(pen, game.camp, F64(walk.facing))
-    standing_tent.draw(pen, F64(walk.facing))
+    if @canvas.wiped() is some(pen) { draw(pen) }
   }
 
   fn drag(event: PointerEvent) {
@@ -49,4 +49,16 @@ pub view Tent() {
       <Icon name={icons.chevron_right}/>
     </button>
   </div>
+}
+
+fn draw(pen: Pen) {
+  facing = F64(walk.facing)
+  sheet.update(game.kit.covers, game.layout)
+  landscape.draw(pen, game.camp, facing)
+  if weather.is_raining { sky.draw_gloom(pen, weather.seconds) }
+  standing_tent.draw(pen, facing)
+  if weather.is_raining {
+    picture.draw_water(pen, :standing(facing), boldness: 0.45)
+    sky.draw_rain(pen, weather.seconds)
+  }
 }

@@ -1,0 +1,78 @@
+// The button that starts a shower, and what the shower finds.
+import icons { Icon }
+import ../game
+import ../rules/cone { Spot }
+import ../rules/shower { Cause }
+import ../walk
+import ../weather
+
+pub view Report() {
+  <div class="report">
+    <div class="gauge">
+      <p id="coverage">"{game.percent_covered}% covered"</p>
+      <progress aria-labelledby="coverage" max="100" value={game.percent_covered}></progress>
+    </div>
+    <button class.primary={not weather.is_raining} on.click={weather.start_or_stop()}>
+      if weather.is_raining {
+        <Icon name={icons.sun}/>
+        "Stop the shower"
+      } else {
+        <Icon name={icons.cloud_rain}/>
+        "Test shower"
+      }
+    </button>
+    <p id="verdict" role="status">{@verdict}</p>
+    if weather.has_reached_ground and not weather.shower.is_dry() { <Leaks/> }
+  </div>
+}
+
+live verdict = if not weather.is_raining {
+  "Rain runs straight down from the peak. Each upper edge belongs under the cover above it."
+} else if not weather.has_reached_ground {
+  "Here it comes…"
+} else if weather.shower.is_dry() {
+  "Not a drop inside."
+} else {
+  "{weather.shower.leaks.size.with_noun("leak", "leaks")}. You can go on working in the rain."
+}
+
+view Leaks() {
+  <ol class="leaks" aria-label="Leaks">
+    for at, marker in weather.markers key at {
+      cause = weather.shower.leaks[at].cause
+      <li>
+        <button class="plain" on.click={await show(cause, marker)}>
+          <span class="number">"{at + 1}"</span>
+          <span class="cause">
+            match cause {
+              :bare_spot => "A bare spot lets the rain straight in."
+              :wrong_lap(over, under) => {
+                "Water slips under the upper edge of "
+                <b>{name_at(over)}</b>
+                ", and gets in where "
+                <b>{name_at(under)}</b>
+                " ends."
+              }
+            }
+          </span>
+        </button>
+      </li>
+    }
+  </ol>
+  <ul class="legend">
+    <li class="outside">"runs off"</li>
+    <li class="under">"slips under"</li>
+    <li class="inside">"gets inside"</li>
+  </ul>
+}
+
+fn name_at(layer: Int) -> Text { game.kit.covers[game.layout.layers[layer].cover].name }
+
+// Chooses the cover whose edge is at fault, and walks round to the leak.
+fn show(cause: Cause, marker: Spot) {
+  game.choose(if cause is :wrong_lap(over, _) { game.layout.layers.get(over)?.cover } else { none })
+
+  // Choosing a cover starts a walk to its middle, which this has to come after.
+  await next_draw()
+  walk.walk_to(cone.run_bearing(marker.run))
+}

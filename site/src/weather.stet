@@ -1,0 +1,43 @@
+// The test shower. It goes on until it's stopped, and what it finds is worked out from the tent as
+// it is now, so a leak can be mended in the rain and a report is never out of date.
+import ./game
+import ./rules/cone { step_count }
+import ./rules/shower { Shower }
+import ./rules/trails
+
+const seconds_to_the_ground = 2.0
+
+pub var is_raining = false
+pub var seconds = 0.0
+
+// How many steps down the slope the first drips have got.
+pub live reach = (@seconds / seconds_to_the_ground * F64(step_count)).to_int_clamped(0, step_count)
+pub live has_reached_ground = @is_raining and @reach == step_count
+
+// These take a while to work out, so they're only read while it's raining.
+pub live shower = Shower(game.runs)
+pub live trails = trails.of(@shower)
+pub live markers = @shower.leaks.map(leak => leak.marker())
+
+pub fn start_or_stop() {
+  @seconds = 0.0
+  @is_raining = not @is_raining
+}
+
+task fall {
+  run while @is_raining
+
+  if Window.matches_media("(prefers-reduced-motion: reduce)") {
+    @seconds = seconds_to_the_ground
+    return
+  }
+
+  start = await Window.next_frame()
+  loop { @seconds = (await Window.next_frame() - start) / 1000.0 }
+}
+
+task clear_up_at_a_new_camp {
+  restart on game.camp
+
+  @is_raining = false
+}

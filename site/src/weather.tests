@@ -1,0 +1,80 @@
+import test_tabs { BrowserTab, TestColor, css, wait }
+import ./playing {
+  chosen, coverage, drag, lap_wrongly, leaks, on_board, open_camp, shower, verdict,
+}
+
+with test_tabs
+
+fn color_at(tab: BrowserTab, x: F64, y: F64) -> TestColor {
+  (across, down) = on_board(tab, x, y)
+  tab.color_at(css("#board"), across, down)
+}
+
+test "a gap is reported once the drips reach the ground, and is shaded red" {
+  tab = open_camp("Calving Ground")
+  tab.click("Test shower")
+  wait(1s)
+  expect verdict(tab) == "Here it comes…" and leaks(tab) == []
+  expect color_at(tab, 130.0, 357.0).r < 30
+  wait(2s)
+  expect verdict(tab) == "1 leak. You can go on working in the rain."
+  expect leaks(tab) == ["A bare spot lets the rain straight in."]
+  expect color_at(tab, 130.0, 357.0).r > 100
+  tab.click("Stop the shower")
+  expect leaks(tab) == [] and color_at(tab, 130.0, 357.0).r < 30
+}
+
+test "a tent that's all covered leaks until the upper edge is tucked under" {
+  tab = open_camp("Calving Ground")
+  lap_wrongly(tab)
+  dry_color = color_at(tab, 110.0, 191.0)
+  shower(tab)
+  expect coverage(tab) == "100% covered"
+
+  // What runs off the red blanket lands on the olive canvas, and spills over its frayed side.
+  expect leaks(tab) == [
+    "Water slips under the upper edge of Ochre canvas, and gets in where Fawn hide ends.",
+    "Water slips under the upper edge of Ochre canvas, and gets in where Olive canvas ends.",
+  ]
+
+  // The water beneath the canvas shows as a blue stain.
+  expect color_at(tab, 110.0, 191.0).r < dry_color.r - 60
+
+  tab.click("Fawn hide")
+  tab.click(css(".leaks li:first-child button"))
+  expect chosen(tab) == "Ochre canvas turned 0°"
+  tab.click("Tuck under")
+  tab.click("Tuck under")
+  expect verdict(tab) == "Not a drop inside." and leaks(tab) == []
+  tab.click("Undo")
+  tab.click("Undo")
+  expect leaks(tab).size == 2
+}
+
+test "a gap across the join is one leak" {
+  tab = open_camp("Calving Ground")
+  lap_wrongly(tab)
+  for _ in 0..2 { tab.click("Tuck under") }
+  drag(tab, (-340.0, 40.0), (-400.0, 400.0))
+  shower(tab)
+  expect leaks(tab) == ["A bare spot lets the rain straight in."]
+  expect color_at(tab, -340.0, 8.0).r > 100 and color_at(tab, 340.0, 8.0).r > 100
+}
+
+test "a second shower starts from the peak, and none follows the herders to another camp" {
+  tab = open_camp("Calving Ground")
+  shower(tab)
+  tab.press("r")
+  tab.press("r")
+  wait(500ms)
+  expect verdict(tab) == "Here it comes…"
+  tab.click("River Crossing")
+  expect tab.is_visible("Test shower")
+}
+
+test "with reduced motion the answer comes at once" {
+  tab = open_camp("Calving Ground")
+  tab.set_reduced_motion(true)
+  tab.click("Test shower")
+  expect leaks(tab).size == 1
+}
