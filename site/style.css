@@ -33,7 +33,11 @@ canvas { display: block; width: 100% }
 
 .masthead { grid-area: masthead; display: flex; flex-wrap: wrap; gap: 8px 20px; align-items: center }
 .masthead h1 { margin-inline-end: auto; color: #f0e4c8; font-size: 1.5rem }
-.masthead nav { display: flex; gap: 4px }
+.masthead nav { display: flex; gap: 6px }
+.masthead nav button { position: relative; width: 2.2rem; padding: 0; border-radius: 50%; aspect-ratio: 1 }
+.masthead nav [aria-pressed="true"] { background: #f0e4c8; color: var(--night); font-weight: 700 }
+.tick { position: absolute; right: -4px; bottom: -3px; display: grid; padding: 2px; border-radius: 50%; background: var(--dry); color: var(--night) }
+.tick svg { width: 11px; height: 11px; stroke-width: 4 }
 
 .panel { border: 1px solid var(--panel-edge); border-radius: 12px; background: var(--panel) }
 
@@ -79,6 +83,8 @@ canvas { display: block; width: 100% }
 .gauge { display: grid; grid-template-columns: 6.6rem 1fr; align-items: center; font-variant-numeric: tabular-nums }
 .gauge progress { width: 100% }
 #verdict { color: var(--muted-foreground) }
+#verdict.dry { color: var(--dry); font: 700 1.4rem var(--font-heading) }
+.welcome { display: grid; gap: 10px }
 .leaks, .legend { margin: 0; padding: 0; list-style: none }
 .leaks { max-height: 13.5rem; overflow-y: auto }
 .leaks li { margin: 0 }

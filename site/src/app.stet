@@ -2,8 +2,9 @@ import widgets/tooltips
 import ./commands
 import ./game
 import ./pointer
-import ./rules/camp { Camp, story }
+import ./rules/camp { story }
 import ./views/board_view { Board }
+import ./views/camps { Camps }
 import ./views/layers { Layers }
 import ./views/report { Report }
 import ./views/sledge { Sledge }
@@ -35,14 +36,4 @@ view Page() {
     </section>
     <tooltips.Tooltips/>
   </main>
-}
-
-view Camps() {
-  <nav aria-label="Camps">
-    for at, stop in Camp.all key at {
-      <button aria-label={stop.title} aria-pressed={stop == game.camp} on.click={game.go_to(stop)}>
-        "{at + 1}"
-      </button>
-    }
-  </nav>
 }

@@ -3,23 +3,23 @@ import widgets/shortcuts
 import ./game
 import ./weather
 
-pub table Command | label: Str                | keys: Str {
-  turn_left       | "Turn left"               | "q"
-  turn_right      | "Turn right"              | "e"
-  ease_left       | "Turn left a little"      | "shift+q"
-  ease_right      | "Turn right a little"     | "shift+e"
-  move_left       | "Move round to the left"  | "left"
-  move_right      | "Move round to the right" | "right"
-  move_up         | "Move toward the peak"    | "up"
-  move_down       | "Move toward the hem"     | "down"
-  lift            | "Lift over"               | "w"
-  tuck            | "Tuck under"              | "s"
-  take_off        | "Take off"                | "delete"
-  put_down        | "Let go of the cover"     | "escape"
-  shower | "Start or stop the shower" | "r"
-  undo            | "Undo"                    | "mod+z"
-  redo            | "Redo"                    | "mod+shift+z"
-  start_over      | "Start over"              | ""
+pub table Command | label: Str                 | keys: Str {
+  turn_left       | "Turn left"                | "q"
+  turn_right      | "Turn right"               | "e"
+  ease_left       | "Turn left a little"       | "shift+q"
+  ease_right      | "Turn right a little"      | "shift+e"
+  move_left       | "Move round to the left"   | "left"
+  move_right      | "Move round to the right"  | "right"
+  move_up         | "Move toward the peak"     | "up"
+  move_down       | "Move toward the hem"      | "down"
+  lift            | "Lift over"                | "w"
+  tuck            | "Tuck under"               | "s"
+  take_off        | "Take off"                 | "delete"
+  put_down        | "Let go of the cover"      | "escape"
+  shower          | "Start or stop the shower" | "r"
+  undo            | "Undo"                     | "mod+z"
+  redo            | "Redo"                     | "mod+shift+z"
+  start_over      | "Start over"               | ""
 }
 
 pub fn Command.shortcut(self) -> shortcuts.Command<Command> {

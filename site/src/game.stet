@@ -1,16 +1,20 @@
 // The camp that's being played, how its tent is covered, and what the player has hold of.
+import storage
 import extra/undo { History }
 import ./rules/camp { Camp }
 import ./rules/cone { Point }
 import ./rules/coverage
 import ./rules/hand { Hand, first_pose }
+import ./rules/journey { Journey }
 import ./rules/layout { Layout }
 
-pub var camp = Camp.calving
+live saved = storage.slot("herders-tent", Journey {}, on.outside_change: forget_work_in_hand())
+pub live journey = @saved.value
+pub live camp = @journey.camp
 pub live kit = @camp.kit()
 
 // `settled` leaves out a drag that's still going on, and `layout` is what the player sees.
-pub var settled: Layout = Camp.calving.kit().start
+pub live settled = @journey.layout(@camp)
 pub var held: Hand? = none
 pub live layout = if @held is some(held) { held.let_go(@settled) } else { @settled }
 
@@ -26,11 +30,20 @@ pub live percent_covered = coverage.percent_covered(@runs)
 
 pub fn go_to(next: Camp) {
   if next == @camp { return }
+  forget_work_in_hand()
+  @saved.change(it => it.camp = next)
+}
+
+// Undo mustn't reach into another camp, or take back what was done in another tab.
+fn forget_work_in_hand() {
   @held = none
   @chosen_cover = none
   @history.clear()
-  @camp = next
-  @settled = @kit.start
+}
+
+pub fn record_dry_tent() {
+  (here, dry) = (@camp, copy @settled)
+  @saved.change(it => it.keep_dry(here, dry))
 }
 
 pub fn choose(cover: Int?) {
@@ -94,10 +107,17 @@ pub fn start_over() {
   change(it => it = start)
 }
 
-pub fn undo() { @history.undo(edit @settled) }
-pub fn redo() { @history.redo(edit @settled) }
+pub fn undo() { save(it => _ = @history.undo(edit it)) }
+pub fn redo() { save(it => _ = @history.redo(edit it)) }
 
-// Every step that can be undone comes through here. None is made in the middle of a drag.
-fn change(make_change: fn(edit Layout)) {
-  if @held is none { @history.change(edit @settled, make_change) }
+// Makes a change as one step that can be undone.
+fn change(make_change: fn(edit Layout)) { save(it => @history.change(edit it, make_change)) }
+
+// Every change to the tent comes through here. None is made in the middle of a drag.
+fn save(make_change: fn(edit Layout)) {
+  if @held is not none { return }
+  var changed = copy @settled
+  make_change(edit changed)
+  here = @camp
+  if changed != @settled { @saved.change(it => it.keep(here, changed)) }
 }

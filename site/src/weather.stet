@@ -19,6 +19,9 @@ pub live shower = Shower(game.runs)
 pub live trails = trails.of(@shower)
 pub live markers = @shower.leaks.map(leak => leak.marker())
 
+// A tent doesn't count as dry while someone is holding a cover in place.
+pub live is_won = @has_reached_ground and game.held is none and @shower.is_dry()
+
 pub fn start_or_stop() {
   @seconds = 0.0
   @is_raining = not @is_raining
@@ -34,6 +37,13 @@ task fall {
 
   start = await Window.next_frame()
   loop { @seconds = (await Window.next_frame() - start) / 1000.0 }
+}
+
+task record_win {
+  run while @is_won
+  restart on game.settled
+
+  game.record_dry_tent()
 }
 
 task clear_up_at_a_new_camp {

@@ -112,7 +112,10 @@ fn draw_plants(pen: Pen, walked: F64, color: Str) {
 fn draw_herd(pen: Pen, walked: F64) {
   var rng = random.new(11)
   for at in 0..15 {
-    hooves: Point = vec2(across(panorama * (F64(at) + rng.float()) / 15.0, walked), horizon + 4.0 + 16.0 * rng.float())
+    hooves: Point = vec2(
+      across(panorama * (F64(at) + rng.float()) / 15.0, walked),
+      horizon + 4.0 + 16.0 * rng.float(),
+    )
     size = 0.4 + (hooves.y - horizon) / 50.0
     pen.save()
     pen.translate(hooves.x, hooves.y)
@@ -122,7 +125,9 @@ fn draw_herd(pen: Pen, walked: F64) {
   }
 }
 
-const reindeer_body = "M-13-19Q-4-22 6-21L12-27L16-28L22-24L21-22L16-22Q13-14 9-12L-9-11Q-14-13-13-19Z"
+const reindeer_body =
+  "M-13-19Q-4-22 6-21L12-27L16-28L22-24L21-22L16-22Q13-14 9-12L-9-11Q-14-13-13-19Z"
+
 const reindeer_limbs = "M-10-13L-12-6L-11 0M-7-12L-7-6L-5 0M5-13L4 0M8-13L10-6L9 0M-13-19L-15-18"
 const reindeer_antlers = "M14-28Q7-35 12-43M10-33L14-35M10-38L6-41M15-28Q19-31 20-34M17-30L21-30"
 

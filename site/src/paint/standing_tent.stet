@@ -25,7 +25,15 @@ pub fn draw(pen: Pen, facing: F64) {
   }
 
   pen.begin_path()
-  pen.ellipse(14, drop * hem_depth + 3.0, spread * hem_depth + 20.0, bulge * hem_depth + 6.0, 0, 0, tau)
+  pen.ellipse(
+    14,
+    drop * hem_depth + 3.0,
+    spread * hem_depth + 20.0,
+    bulge * hem_depth + 6.0,
+    0,
+    0,
+    tau,
+  )
   surface.fill(pen, "rgb(10 14 20 / 0.3)")
   pen.draw_image(@canvas, -peak.x, -peak.y, width, height)
 }
@@ -45,7 +53,9 @@ fn paint(pen: Pen, seen_from: Viewpoint) {
 fn paint_covers(pen: Pen, seen_from: Viewpoint, is_near_side: Bool) {
   for start in 0..full_circle by slice_width {
     (left, right) = (F64(start), F64(start + slice_width))
-    if seen_from.sees((left + right) / 2.0) == is_near_side { paint_slice(pen, seen_from, left, right) }
+    if seen_from.sees((left + right) / 2.0) == is_near_side {
+      paint_slice(pen, seen_from, left, right)
+    }
   }
 }
 
@@ -92,7 +102,14 @@ fn paint_hearth(pen: Pen) {
   for (size, color) in [(13.0, "#f0742a"), (7.5, "#ffd971")] {
     pen.begin_path()
     pen.move_to(0, hearth.y - 2.4 * size)
-    pen.bezier_curve_to(size * 1.7, hearth.y + 5.0, -size * 1.9, hearth.y + 5.0, 0, hearth.y - 2.4 * size)
+    pen.bezier_curve_to(
+      size * 1.7,
+      hearth.y + 5.0,
+      -size * 1.9,
+      hearth.y + 5.0,
+      0,
+      hearth.y - 2.4 * size,
+    )
     surface.fill(pen, color)
   }
 }
@@ -108,7 +125,9 @@ fn paint_daylight(pen: Pen) {
   wash(pen)
 }
 
-fn wash(pen: Pen) { on_painted(pen, () => pen.fill_rect(-peak.x, 0, width, height)) }
+fn wash(pen: Pen) {
+  on_painted(pen, () => pen.fill_rect(-peak.x, 0, width, height))
+}
 
 // Draws on what has been painted so far, and leaves the rest of the canvas clear.
 fn on_painted(pen: Pen, draw_more: fn()) {

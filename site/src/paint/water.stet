@@ -23,7 +23,8 @@ fn Sight.place(self, run: Int, aside: F64, step: F64) -> Point {
 fn Sight.sees(self, run: cone.RunIndex) -> Bool { @seen_from.sees(F64(cone.run_bearing(run))) }
 
 pub fn draw(pen: Pen, trails: [Trail], sight: Sight) {
-  reached = trails.filter(trail => trail.from < sight.reach and sight.sees(trail.run))
+  reached = trails
+    .filter(trail => trail.from < sight.reach and sight.sees(trail.run))
     .map(trail => Trail { ..trail, to: min(trail.to, sight.reach) })
   shade(pen, reached, :bare, sight, "rgb(255 77 67 / 0.42)")
   shade(pen, reached, :leaking, sight, "rgb(16 52 130 / 0.55)")
@@ -59,7 +60,11 @@ fn draw_streaks(pen: Pen, trails: [Trail], sight: Sight) {
 fn trace(pen: Pen, trails: [Trail], sight: Sight) {
   pen.begin_path()
   for trail in trails {
-    add_line(pen, sight.place(trail.run, 0.0, F64(trail.from)), sight.place(trail.run, 0.0, F64(trail.to)))
+    add_line(
+      pen,
+      sight.place(trail.run, 0.0, F64(trail.from)),
+      sight.place(trail.run, 0.0, F64(trail.to)),
+    )
   }
 }
 
@@ -85,7 +90,10 @@ fn draw_drops(pen: Pen, trails: [Trail], sight: Sight) {
 // Marks the edge where the water slips under, and the place where it falls inside.
 fn draw_wrong_laps(pen: Pen, trails: [Trail], sight: Sight) {
   pen.begin_path()
-  for trail in trails { add_circle(pen, sight.place(trail.run, 0.0, F64(trail.from)), 0.1) }
+  for trail in trails {
+    add_circle(pen, sight.place(trail.run, 0.0, F64(trail.from)), 0.1)
+  }
+
   stroke(pen, seam, 4.5 * sight.boldness)
 
   pen.begin_path()

@@ -46,8 +46,6 @@ pub fn Camp.kit(self) -> Kit {
   }
 }
 
-pub fn Camp.next(self) -> Camp? { Camp.all.get(Int(self) + 1) }
-
 // Each row is a cover, and then its bearing, depth and turn. The innermost comes first.
 fn stack(rows: [(Int, cone.Bearing, layout.Depth, layout.Turn)]) -> Layout {
   Layout.of(rows.map(((cover, bearing, depth, turn)) => Laid {

@@ -11,7 +11,12 @@ pub view Board() {
   live canvas = picture.fitted(board.width, board.height, board.peak)
 
   task paint {
-    restart on @canvas.pixels_across, game.camp, game.layout, game.chosen, weather.is_raining, weather.seconds
+    restart on @canvas.pixels_across,
+      game.camp,
+      game.layout,
+      game.chosen,
+      weather.is_raining,
+      weather.seconds
 
     await next_draw()
     pen = @canvas.wiped() else return

@@ -21,8 +21,9 @@ pub view Report() {
         "Test shower"
       }
     </button>
-    <p id="verdict" role="status">{@verdict}</p>
+    <p id="verdict" class.dry={weather.is_won} role="status">{@verdict}</p>
     if weather.has_reached_ground and not weather.shower.is_dry() { <Leaks/> }
+    if weather.is_won { <Welcome/> }
   </div>
 }
 
@@ -34,6 +35,25 @@ live verdict = if not weather.is_raining {
   "Not a drop inside."
 } else {
   "{weather.shower.leaks.size.with_noun("leak", "leaks")}. You can go on working in the rain."
+}
+
+view Welcome() {
+  live used = game.settled.layers.size
+
+  <div class="welcome">
+    <p>
+      "The herders put the kettle on. You used {@used} of {game.kit.covers.size} covers."
+      if @used > game.kit.answer.layers.size { " It can be done with one to spare." }
+    </p>
+    if game.journey.next_stop() is some(next) {
+      <button class="primary" on.click={game.go_to(next)}>
+        "On to {next.title}"
+        <Icon name={icons.arrow_right}/>
+      </button>
+    } else {
+      <p>"You’ve kept them dry at every camp, the whole year round."</p>
+    }
+  </div>
 }
 
 view Leaks() {

@@ -17,7 +17,13 @@ pub view Tent() {
   var dragged_from: F64? = none
 
   task paint {
-    restart on @canvas.pixels_across, game.camp, game.layout, walk.facing, weather.is_raining, weather.seconds
+    restart on @canvas.pixels_across,
+      game.camp,
+      game.layout,
+      walk.facing,
+      weather.is_raining,
+      weather.seconds,
+      weather.is_won
 
     await next_draw()
     if @canvas.wiped() is some(pen) { draw(pen) }
@@ -42,10 +48,18 @@ pub view Tent() {
       on.pointerup={@dragged_from = none}
       on.pointercancel={@dragged_from = none}
     ></canvas>
-    <button class="icon" aria-label="Walk round to the left" on.click={walk.walk_to(cone.wrap(walk.facing - 450))}>
+    <button
+      class="icon"
+      aria-label="Walk round to the left"
+      on.click={walk.walk_to(cone.wrap(walk.facing - 450))}
+    >
       <Icon name={icons.chevron_left}/>
     </button>
-    <button class="icon" aria-label="Walk round to the right" on.click={walk.walk_to(cone.wrap(walk.facing + 450))}>
+    <button
+      class="icon"
+      aria-label="Walk round to the right"
+      on.click={walk.walk_to(cone.wrap(walk.facing + 450))}
+    >
       <Icon name={icons.chevron_right}/>
     </button>
   </div>
@@ -56,7 +70,9 @@ fn draw(pen: Pen) {
   sheet.update(game.kit.covers, game.layout)
   landscape.draw(pen, game.camp, facing)
   if weather.is_raining { sky.draw_gloom(pen, weather.seconds) }
+  if weather.is_won { sky.draw_firelight(pen) }
   standing_tent.draw(pen, facing)
+  if weather.is_won { sky.draw_smoke(pen, weather.seconds) }
   if weather.is_raining {
     picture.draw_water(pen, :standing(facing), boldness: 0.45)
     sky.draw_rain(pen, weather.seconds)

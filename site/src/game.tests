@@ -1,0 +1,82 @@
+import test_tabs { BrowserTab, css, open_tab, wait }
+import ./playing {
+  coverage, lap_wrongly, lay, layers, open_camp, point_at, press_at, shower, sledge, verdict,
+}
+
+with test_tabs
+
+fn lap_rightly(tab: BrowserTab) {
+  lay(tab, "Ochre canvas", 150.0, 260.0)
+  tab.click("Tuck under")
+  lay(tab, "Fawn hide", 70.0, 121.0)
+}
+
+test "a camp is only won by a shower that finds it dry, and then it stays won" {
+  tab = open_camp("Calving Ground")
+  lap_rightly(tab)
+  expect tab.count(css(".tick")) == 0
+  shower(tab)
+  expect tab.texts(css(".welcome p")) == ["The herders put the kettle on. You used 5 of 5 covers."]
+  tab.click("On to A Hurried Pitch")
+  tab.reload()
+  expect tab.texts(css("#camp")) == ["A Hurried Pitch"] and tab.count(css(".tick")) == 1
+  tab.click("Calving Ground, dry with 5 covers")
+  tab.click("Start over")
+  expect tab.count(css(".tick")) == 1
+}
+
+test "a leaking tent, or a cover that's only held in place, wins nothing" {
+  tab = open_camp("Calving Ground")
+  lay(tab, "Ochre canvas", 150.0, 260.0)
+  tab.click("Tuck under")
+  shower(tab)
+  tab.point_at("Lay Fawn hide", 30.0, 30.0)
+  tab.pointer_down()
+  point_at(tab, 70.0, 121.0)
+  wait(500ms)
+  expect verdict(tab) == "Not a drop inside." and tab.count(css(".tick")) == 0
+  tab.pointer_up()
+  expect tab.count(css(".tick")) == 1
+}
+
+test "each camp's tent is as it was left, even after a reload in the middle of a drag" {
+  tab = open_camp("Calving Ground")
+  lap_wrongly(tab)
+  tab.click("River Crossing")
+  tab.click("Lay Brown hide")
+  tab.click("Calving Ground")
+  press_at(tab, 150.0, 260.0)
+  point_at(tab, -200.0, 200.0)
+  tab.reload()
+  expect layers(tab)[..2] == ["Ochre canvas", "Fawn hide"] and coverage(tab) == "100% covered"
+  tab.pointer_up()
+  tab.click("River Crossing")
+  expect layers(tab) == ["Brown hide"]
+}
+
+test "undo doesn't take back what was done in another tab" {
+  tab = open_camp("Calving Ground")
+  tab.click("Lay Fawn hide")
+  other = open_tab("/")
+  other.click("Lay Ochre canvas")
+  expect sledge(tab) == [] and tab.is_disabled("Undo")
+}
+
+test "a save that was written by hand can't lay a cover twice, or one that doesn't exist" {
+  tab = open_camp("Calving Ground")
+  pose = `"pose": {"bearing": 0, "depth": 200, "turn": 0}`
+  rows = [3, 99, -1, 3].map(cover => "\{\"cover\": {cover}, {pose}}").join(",")
+  tab.store(:local, "herders-tent", `{"pitches": [{"camp": "calving", "layers": [` + rows + "]}]}")
+  expect layers(tab) == ["Fawn hide"]
+  tab.store(:local, "herders-tent", "not JSON")
+  tab.reload()
+  expect layers(tab).size == 3
+}
+
+test "the game can be played when the browser's storage is full" {
+  tab = open_camp("Calving Ground")
+  tab.set_storage_full(true)
+  tab.click("Lay Fawn hide")
+  tab.click("Lay Ochre canvas")
+  expect layers(tab).size == 5
+}
