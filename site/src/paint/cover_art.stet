@@ -7,7 +7,6 @@ import ../rules/cover { Cover, Tint }
 import ../rules/shape { Shape }
 import ./surface { Pen, add_line, add_ring, fill, glow, line, stroke }
 
-const pixels_per_unit = 2.0
 const shadow_room = 14.0
 
 // `corner` and `size` say where the picture goes, measured from the cover's middle.
@@ -32,13 +31,13 @@ fn paint(cover: Cover) -> Art {
   (low, high) = cover.shape.bounds()
   corner = low - vec2(shadow_room, shadow_room)
   size = high + vec2(shadow_room, shadow_room) - corner
-  canvas = surface.blank(size.x * pixels_per_unit, size.y * pixels_per_unit)
+  canvas = surface.blank(size.x, size.y)
   pen = surface.wiped(canvas, size.x, -corner)
 
   // The shadow is what shows which cover lies over which.
   pen.save()
   pen.shadow_color = "rgb(10 5 0 / 0.85)"
-  pen.shadow_blur = 9.0 * pixels_per_unit
+  pen.shadow_blur = 9.0 * F64(canvas.width) / size.x
   trace(pen, cover.shape)
   fill(pen, shade(cover.tint, 0))
   pen.restore()

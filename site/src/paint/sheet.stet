@@ -14,9 +14,8 @@ pub const overlap = 26.0
 
 const width = 2.0 * hem_depth
 const height = hem_depth + overlap
-const pixels_per_unit = 2.0
 
-var canvas = surface.blank(width * pixels_per_unit, height * pixels_per_unit)
+var canvas = surface.blank(width, height)
 var painted: (List<Cover>, Layout)? = none
 
 // This goes up whenever the picture changes.
@@ -58,3 +57,11 @@ fn lay(pen: Pen, cover: Cover, pose: Pose, further_round: F64) {
 
 // Draws the picture with the peak at the pen's origin.
 pub fn draw(pen: Pen) { pen.draw_image(@canvas, -hem_depth, -overlap, width, height) }
+
+// The picture as something to fill a shape with, again with the peak at the pen's origin.
+pub fn pattern(pen: Pen) -> CanvasPattern {
+  cloth = pen.create_pattern(@canvas, "no-repeat") else panic("the picture has a size")
+  unit = width / F64(@canvas.width)
+  cloth.set_transform(a: unit, d: unit, e: -hem_depth, f: -overlap)
+  cloth
+}

@@ -15,7 +15,7 @@ pub const peak = vec2(190.0, 68.0)
 const slice_width = 30
 
 // Rolling the tent up is slow, so it's only done when the covers or the viewer have moved.
-var canvas = surface.blank(2.0 * width, 2.0 * height)
+var canvas = surface.blank(width, height)
 var painted: (Int, F64)? = none
 
 pub fn draw(pen: Pen, facing: F64) {
@@ -51,6 +51,7 @@ fn paint(pen: Pen, seen_from: Viewpoint) {
 }
 
 fn paint_covers(pen: Pen, seen_from: Viewpoint, is_near_side: Bool) {
+  pen.fill_style = sheet.pattern(pen)
   for start in 0..full_circle by slice_width {
     (left, right) = (F64(start), F64(start + slice_width))
     if seen_from.sees((left + right) / 2.0) == is_near_side {
@@ -78,8 +79,7 @@ fn paint_slice(pen: Pen, seen_from: Viewpoint, left: F64, right: F64) {
     cone.unrolled(right + 3.0, hem_depth + 4.0),
   ])
 
-  pen.clip()
-  sheet.draw(pen)
+  pen.fill()
   pen.restore()
 }
 

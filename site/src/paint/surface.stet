@@ -6,10 +6,12 @@ import ../rules/cone { Point }
 pub type Pen = CanvasRenderingContext2D
 
 // A canvas that isn't on the page, which keeps a picture that would be slow to draw on each frame.
+// Its size is in units, and it gets as many pixels for each as this screen is likely to show.
 pub fn blank(width: F64, height: F64) -> HTMLCanvasElement {
+  pixels_per_unit = window.device_pixel_ratio.clamp(1.25, 2.0)
   canvas = document.create_element("canvas")
-  canvas.width = width.ceil()
-  canvas.height = height.ceil()
+  canvas.width = (width * pixels_per_unit).round()
+  canvas.height = (height * pixels_per_unit).round()
   canvas
 }
 
