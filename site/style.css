@@ -42,9 +42,12 @@ canvas { display: block; width: 100% }
 .panel { border: 1px solid var(--panel-edge); border-radius: 12px; background: var(--panel) }
 
 .work { grid-area: work; display: grid; grid-template-columns: minmax(0, 1fr); gap: 8px }
-.work > header { display: flex; justify-content: space-between; align-items: start; gap: 12px }
+.work > header { display: grid; grid-template-columns: 1fr auto auto; align-items: center; gap: 0 6px }
+.work > header [aria-pressed="true"] { background: var(--dry); color: var(--night) }
 .work h2 { color: var(--primary-text); font-family: var(--font-heading); font-size: 1.3rem }
-.work hgroup p { color: var(--muted-foreground) }
+.story { grid-column: 1 / -1; color: var(--muted-foreground) }
+.story.hint { color: var(--dry) }
+.story p { display: inline; margin-inline-end: 8px }
 #board { aspect-ratio: 900 / 520; cursor: grab; touch-action: none; user-select: none }
 #board.holding { cursor: grabbing }
 

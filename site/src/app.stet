@@ -1,15 +1,14 @@
 import widgets/tooltips
 import ./commands
-import ./game
 import ./pointer
-import ./rules/camp { story }
 import ./views/board_view { Board }
 import ./views/camps { Camps }
+import ./views/heading { Heading }
 import ./views/layers { Layers }
 import ./views/report { Report }
 import ./views/sledge { Sledge }
 import ./views/tent_view { Tent }
-import ./views/tools { CoverTools, HistoryTools }
+import ./views/tools { CoverTools }
 
 view Page() {
   <main on.keydown={commands.press(event)} on.wheel={pointer.wheel(event)}>
@@ -18,13 +17,7 @@ view Page() {
       <Camps/>
     </header>
     <section class="work" aria-labelledby="camp">
-      <header>
-        <hgroup>
-          <h2 id="camp">{game.camp.title}</h2>
-          <p>{story(game.camp)}</p>
-        </hgroup>
-        <HistoryTools/>
-      </header>
+      <Heading/>
       <Board/>
       <CoverTools/>
       <Sledge/>

@@ -5,6 +5,7 @@ import ./rules/camp { Camp }
 import ./rules/cone { Point }
 import ./rules/coverage
 import ./rules/hand { Hand, first_pose }
+import ./rules/hint { Hint }
 import ./rules/journey { Journey }
 import ./rules/layout { Layout }
 
@@ -100,6 +101,16 @@ pub fn restack(cover: Int, layer: Int) {
 pub fn shift_layer(outward: Int) {
   cover = @chosen?.cover else return
   if @settled.layer_of(cover) is some(layer) { restack(cover, layer + outward) }
+}
+
+pub fn follow(hint: Hint) {
+  match hint {
+    :place(laid) => choose(laid.cover)
+    :tuck(cover, _) => choose(cover)
+    :none_needed => return
+  }
+
+  change(it => hint.follow(edit it))
 }
 
 pub fn start_over() {

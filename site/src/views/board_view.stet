@@ -1,8 +1,10 @@
 import browser
+import ../advice
 import ../game
 import ../paint/board
 import ../paint/handles
 import ../paint/sheet
+import ../paint/surface { Pen }
 import ../pointer
 import ../weather
 import ./picture
@@ -16,17 +18,10 @@ pub view Board() {
       game.layout,
       game.chosen,
       weather.is_raining,
-      weather.seconds
+      weather.seconds, advice.hint
 
     await next_draw()
-    pen = @canvas.wiped() else return
-    sheet.update(game.kit.covers, game.layout)
-    board.draw(pen)
-    if weather.is_raining { picture.draw_water(pen, :unrolled, boldness: 1.0) }
-    if game.chosen is some(laid) {
-      handles.draw_outline(pen, game.kit.covers[laid.cover].shape, laid.pose)
-      handles.draw(pen, laid.pose)
-    }
+    if @canvas.wiped() is some(pen) { draw(pen) }
   }
 
   <canvas
@@ -42,4 +37,19 @@ pub view Board() {
     on.pointerup={pointer.release(event)}
     on.pointercancel={pointer.cancel(event)}
   ></canvas>
+}
+
+fn draw(pen: Pen) {
+  covers = game.kit.covers
+  sheet.update(covers, game.layout)
+  board.draw(pen)
+  if weather.is_raining { picture.draw_water(pen, :unrolled, boldness: 1.0) }
+  if advice.hint is some(:place(laid)) {
+    handles.draw_outline(pen, covers[laid.cover].shape, laid.pose, color: "#7dff9a")
+  }
+
+  if game.chosen is some(laid) {
+    handles.draw_outline(pen, covers[laid.cover].shape, laid.pose)
+    handles.draw(pen, laid.pose)
+  }
 }

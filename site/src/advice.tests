@@ -1,0 +1,28 @@
+import test_tabs { css }
+import ./playing { open_camp, shower, verdict }
+
+with test_tabs
+
+test "the hints lead to a dry tent, and stop at the next camp" {
+  tab = open_camp("Calving Ground")
+  tab.click("Hint")
+  for words in [
+    "Grandmother points. “Ochre canvas goes on the green line.”",
+    "Grandmother points. “Fawn hide goes on the green line.”",
+  ] {
+    expect tab.texts(css("#story")) == [words]
+    tab.click("Do it for me")
+  }
+
+  // The known answer has the canvas under the blanket too, but the tent is already dry.
+  expect tab.texts(css("#story")) == ["Grandmother nods. “That will keep the rain out.”"]
+  shower(tab)
+  expect verdict(tab) == "Not a drop inside."
+  tab.click("On to A Hurried Pitch")
+  expect not tab.is_visible("Do it for me")
+  tab.click("Hint")
+  expect tab.texts(css("#story"))
+    == ["Grandmother says, “Cream canvas belongs under Blue blanket.”"]
+  tab.click("Do it for me")
+  expect playing.layers(tab)[6..] == ["Blue blanket", "Cream canvas"]
+}

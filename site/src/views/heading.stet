@@ -1,0 +1,36 @@
+import icons { Icon }
+import ../advice
+import ../game
+import ../rules/camp { story }
+import ../rules/hint { Hint }
+import ./tools { HistoryTools }
+
+// The camp's name and its story, which gives way to a hint.
+pub view Heading() {
+  <header>
+    <h2 id="camp">{game.camp.title}</h2>
+    <button aria-pressed={advice.is_wanted} on.click={advice.ask_or_dismiss()}>
+      <Icon name={icons.lightbulb}/>
+      "Hint"
+    </button>
+    <HistoryTools/>
+    <div class="story" class.hint={advice.is_wanted}>
+      <p id="story" aria-live="polite">
+        if advice.hint is some(hint) { {words(hint)} } else { {story(game.camp)} }
+      </p>
+      if advice.hint is some(hint) and hint != :none_needed {
+        <button class="link" on.click={game.follow(hint)}>"Do it for me"</button>
+      }
+    </div>
+  </header>
+}
+
+fn words(hint: Hint) -> Text {
+  match hint {
+    :none_needed => "Grandmother nods. “That will keep the rain out.”"
+    :place(laid) => "Grandmother points. “{name(laid.cover)} goes on the green line.”"
+    :tuck(cover, under) => "Grandmother says, “{name(cover)} belongs under {name(under)}.”"
+  }
+}
+
+fn name(cover: Int) -> Text { game.kit.covers[cover].name }
