@@ -57,11 +57,11 @@ canvas { display: block; width: 100% }
 
 .sledge { display: flex; flex-wrap: wrap; justify-content: center; align-items: center; min-height: 104px; padding: 4px 8px }
 .sledge p { color: var(--muted-foreground); text-align: center }
-.sledge button { display: grid; justify-items: center; flex: 0 1 6.4rem; min-width: 4.6rem; padding: 2px; border-radius: 8px; cursor: grab; touch-action: none; user-select: none }
+.sledge button { display: grid; justify-items: center; flex: 1 1 4.5rem; min-width: 0; max-width: 6.4rem; padding: 2px 0; border-radius: 8px; cursor: grab; touch-action: none; user-select: none }
 .sledge button:hover { background: var(--panel-edge) }
 .sledge button.lifted { opacity: 0.3 }
-.sledge .thumbnail { width: 72px }
-.sledge small { font-size: 0.75rem; white-space: nowrap }
+.sledge .thumbnail { width: 68px }
+.sledge small { font-size: 0.7rem; white-space: nowrap }
 .carried { position: fixed; z-index: 5; width: 130px; translate: -50% -50%; pointer-events: none }
 
 .layers { grid-area: layers; display: grid; gap: 6px; padding: 12px 8px }
@@ -99,3 +99,46 @@ canvas { display: block; width: 100% }
 .legend li::before { content: ""; display: inline-block; width: 18px; margin: 0 6px 2px 0; border-top: 4px solid var(--rain) }
 .legend .under::before { border-top: 4px dotted #ffd23f }
 .legend .inside::before { border-color: var(--leak) }
+
+dialog.help { width: min(36rem, 100vw - 24px); max-width: none; background: var(--panel) }
+dialog.help h2 { outline: none }
+dialog.help > * + * { margin-top: 12px }
+dialog.help p { color: var(--foreground) }
+.laps { display: grid; grid-template-columns: 1fr 1fr; gap: 12px }
+.laps figure { margin: 0; padding: 10px; border-radius: 10px; background: var(--night); text-align: center }
+.laps svg { width: 100% }
+.laps path { fill: none; stroke-width: 5; stroke-linecap: round; stroke-linejoin: round }
+.laps .pole { stroke: #4a3523 }
+.laps .upper { stroke: #c4444c }
+.laps .lower { stroke: #e3b04b }
+.laps .drip { stroke: var(--rain); stroke-width: 2.5; stroke-dasharray: 1 5 }
+.laps .shed { fill: var(--rain) }
+.laps .inside { fill: var(--leak) }
+
+/* On a short, wide screen the board gives way, so that the sledge stays in sight. */
+@media (min-width: 1101px) {
+  #board { width: min(100%, max(100dvh - 300px, 320px) * 900 / 520); margin-inline: auto }
+}
+
+@media (max-width: 1100px) {
+  main {
+    grid-template:
+      "masthead masthead" auto
+      "work camp" auto
+      "layers camp" 1fr
+      / minmax(0, 1fr) 18rem;
+  }
+}
+
+@media (max-width: 800px) {
+  main { grid-template: "masthead" "work" "camp" "layers" / minmax(0, 1fr); padding-inline: 8px }
+  .masthead h1 { font-size: 1.3rem }
+  .masthead nav { order: 1; width: 100%; justify-content: space-between }
+  .work h2 { font-size: 1.1rem }
+  .story { min-height: 3em; margin-top: 4px }
+  .tools { flex-wrap: wrap; gap: 4px }
+  #chosen { width: 100%; text-align: center }
+
+  /* The shower's button comes first, so that it's on the screen along with the board. */
+  .camp { display: flex; flex-direction: column-reverse }
+}

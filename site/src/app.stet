@@ -4,6 +4,7 @@ import ./pointer
 import ./views/board_view { Board }
 import ./views/camps { Camps }
 import ./views/heading { Heading }
+import ./views/help { Help }
 import ./views/layers { Layers }
 import ./views/report { Report }
 import ./views/sledge { Sledge }
@@ -15,6 +16,7 @@ view Page() {
     <header class="masthead">
       <h1>"Cover the Herders’ Tent"</h1>
       <Camps/>
+      <Help/>
     </header>
     <section class="work" aria-labelledby="camp">
       <Heading/>
