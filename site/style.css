@@ -60,7 +60,7 @@ canvas { display: block; width: 100% }
 .sledge button { display: grid; justify-items: center; flex: 1 1 4.5rem; min-width: 0; max-width: 6.4rem; padding: 2px 0; border-radius: 8px; cursor: grab; touch-action: none; user-select: none }
 .sledge button:hover { background: var(--panel-edge) }
 .sledge button.lifted { opacity: 0.3 }
-.sledge .thumbnail { width: 68px }
+.sledge .thumbnail { max-width: 68px }
 .sledge small { font-size: 0.7rem; white-space: nowrap }
 .carried { position: fixed; z-index: 5; width: 130px; translate: -50% -50%; pointer-events: none }
 
@@ -118,6 +118,8 @@ dialog.help p { color: var(--foreground) }
 /* On a short, wide screen the board gives way, so that the sledge stays in sight. */
 @media (min-width: 1101px) {
   #board { width: min(100%, max(100dvh - 300px, 320px) * 900 / 520); margin-inline: auto }
+  .sledge { flex-wrap: nowrap }
+  .sledge small { white-space: normal }
 }
 
 @media (max-width: 1100px) {

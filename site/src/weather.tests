@@ -10,7 +10,7 @@ fn color_at(tab: BrowserTab, x: F64, y: F64) -> TestColor {
   tab.color_at(css("#board"), across, down)
 }
 
-test "a gap is reported once the drips reach the ground, and is shaded red" {
+test "a gap is reported once the drips reach the ground, and is hatched in red" {
   tab = open_camp("Calving Ground")
   tab.click("Test shower")
   wait(1s)
@@ -19,7 +19,7 @@ test "a gap is reported once the drips reach the ground, and is shaded red" {
   wait(2s)
   expect verdict(tab) == "1 leak. You can go on working in the rain."
   expect leaks(tab) == ["A bare spot lets the rain straight in."]
-  expect color_at(tab, 130.0, 357.0).r > 100
+  expect color_at(tab, 130.0, 357.0).r > 60
   tab.click("Stop the shower")
   expect leaks(tab) == [] and color_at(tab, 130.0, 357.0).r < 30
 }
@@ -58,7 +58,7 @@ test "a gap across the join is one leak" {
   drag(tab, (-340.0, 40.0), (-400.0, 400.0))
   shower(tab)
   expect leaks(tab) == ["A bare spot lets the rain straight in."]
-  expect color_at(tab, -340.0, 8.0).r > 100 and color_at(tab, 340.0, 8.0).r > 100
+  expect color_at(tab, -340.0, 8.0).r > 60 and color_at(tab, 340.0, 8.0).r > 60
 }
 
 test "a second shower starts from the peak, and none follows the herders to another camp" {

@@ -20,7 +20,7 @@ pub fn point_at(x: F64, y: F64, shown_width: F64) -> Point {
 
 pub fn pole_bearing(pole: Int) -> F64 { (F64(pole) + 0.5) * F64(full_circle / pole_count) }
 
-pub fn draw(pen: Pen) {
+pub fn draw(pen: Pen, boldness: F64) {
   draw_frame(pen)
   draw_band(pen, 0.0, hem_depth, 1.0)
   for band in 0..4 {
@@ -29,6 +29,7 @@ pub fn draw(pen: Pen) {
   }
 
   draw_join(pen)
+  draw_labels(pen, 15.0 * boldness)
 }
 
 fn draw_frame(pen: Pen) {
@@ -72,7 +73,10 @@ fn draw_join(pen: Pen) {
   }
 
   stroke(pen, lacing, 1.5)
-  label(pen, "this edge…", vec2(-230.0, -38.0), lacing, 15.0)
-  label(pen, "…joins this one", vec2(230.0, -38.0), lacing, 15.0)
-  label(pen, "peak", vec2(0.0, -44.0), "#b9c4c4", 15.0)
+}
+
+fn draw_labels(pen: Pen, size: F64) {
+  label(pen, "this edge…", vec2(-230.0, -42.0), lacing, size)
+  label(pen, "…joins this one", vec2(230.0, -42.0), lacing, size)
+  label(pen, "peak", vec2(0.0, -46.0), "#b9c4c4", size)
 }

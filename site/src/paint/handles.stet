@@ -1,6 +1,5 @@
 // The outline and the handles of the cover that the player has chosen.
 import browser
-import math { pi }
 import vectors { vec2 }
 import ../rules/cone { Point, hem_depth }
 import ../rules/footprint
@@ -8,7 +7,7 @@ import ../rules/hand
 import ../rules/layout { Pose }
 import ../rules/shape { Shape }
 import ./sheet
-import ./surface { Pen, add_line, disc, stroke }
+import ./surface { Pen, disc, stroke }
 
 const chalk = "#fff8e6"
 const ink = "#1a1410"
@@ -30,27 +29,24 @@ pub fn draw_outline(pen: Pen, shape: Shape, pose: Pose, color: Str = chalk) {
   pen.restore()
 }
 
-pub fn draw(pen: Pen, pose: Pose) {
+pub fn draw(pen: Pen, pose: Pose, boldness: F64) {
   (middle, knob) = (hand.middle(pose), hand.knob(pose))
   surface.line(pen, middle, knob, "rgb(0 0 0 / 0.45)", 4.0)
   stroke(pen, chalk, 2.0)
-  for place in [middle, knob] {
-    disc(pen, place, 12.0, chalk)
-    stroke(pen, ink, 1.0)
-  }
-
-  pen.begin_path()
-  add_line(pen, middle - vec2(6.5, 0.0), middle + vec2(6.5, 0.0))
-  add_line(pen, middle - vec2(0.0, 6.5), middle + vec2(0.0, 6.5))
-  stroke(pen, ink, 2.0)
-  draw_turning_arrow(pen, knob)
+  draw_handle(pen, middle, boldness, sliding_sign)
+  draw_handle(pen, knob, boldness, turning_sign)
 }
 
-fn draw_turning_arrow(pen: Pen, middle: Point) {
-  pen.begin_path()
-  pen.arc(middle.x, middle.y, 6, 0.15 * pi, 1.75 * pi)
-  tip = middle + vec2(6.0, -2.0)
-  add_line(pen, tip, tip + vec2(0.0, -4.5))
-  add_line(pen, tip, tip + vec2(-4.5, 0.0))
-  stroke(pen, ink, 1.8)
+const sliding_sign = "M-8 0H8M0-8V8M-6-2L-8 0L-6 2M6-2L8 0L6 2M-2-6L0-8L2-6M-2 6L0 8L2 6"
+const turning_sign = "M5.3 2.7A6 6 0 1 1 5.6-2.2M6-6.5V-2H1.5"
+
+fn draw_handle(pen: Pen, place: Point, boldness: F64, sign: Str) {
+  pen.save()
+  pen.translate(place.x, place.y)
+  pen.scale(boldness, boldness)
+  disc(pen, vec2(0.0, 0.0), 12.0, chalk)
+  stroke(pen, ink, 1.0)
+  pen.line_width = 1.6
+  pen.stroke(Path2D(sign))
+  pen.restore()
 }

@@ -96,7 +96,7 @@ fn paint_poles(pen: Pen, seen_from: Viewpoint, is_near_side: Bool) {
 fn paint_hearth(pen: Pen) {
   hearth: Point = vec2(0.0, drop * hem_depth)
   pen.begin_path()
-  pen.ellipse(0, hearth.y, spread * hem_depth - 3.0, bulge * hem_depth - 1.0, 0, 0, tau)
+  pen.ellipse(0, hearth.y, spread * hem_depth - 1.0, bulge * hem_depth, 0, 0, tau)
   surface.fill(pen, "#33241a")
   on_painted(pen, () => glow(pen, hearth - vec2(0.0, 24.0), 110.0, "255 150 50", 0.55))
   for (size, color) in [(13.0, "#f0742a"), (7.5, "#ffd971")] {

@@ -1,6 +1,9 @@
 // The water of a shower, drawn over the board or over the standing tent.
 import browser
-import ../rules/cone { Point, Spot, run_width, smoke_hole_depth, step_count, step_length }
+import vectors { vec2 }
+import ../rules/cone {
+  Point, Spot, hem_depth, run_width, smoke_hole_depth, step_count, step_length,
+}
 import ../rules/trails { Course, Trail }
 import ./surface { Pen, add_circle, add_line, fill, stroke }
 import ./viewpoint { Viewpoint }
@@ -26,7 +29,8 @@ pub fn draw(pen: Pen, trails: [Trail], sight: Sight) {
   reached = trails
     .filter(trail => trail.from < sight.reach and sight.sees(trail.run))
     .map(trail => Trail { ..trail, to: min(trail.to, sight.reach) })
-  shade(pen, reached, :bare, sight, "rgb(255 77 67 / 0.42)")
+  shade(pen, reached, :bare, sight, "rgb(255 77 67 / 0.25)")
+  hatch(pen, sight)
   shade(pen, reached, :leaking, sight, "rgb(16 52 130 / 0.55)")
 
   dripping = reached.filter(trail => trail.run % runs_between_drips == runs_between_drips / 2)
@@ -44,6 +48,19 @@ fn shade(pen: Pen, trails: [Trail], course: Course, sight: Sight, color: Str) {
   }
 
   fill(pen, color)
+}
+
+// Rules lines across what has just been shaded, so that a bare spot isn't taken for a red cover.
+fn hatch(pen: Pen, sight: Sight) {
+  pen.save()
+  pen.clip()
+  pen.begin_path()
+  for at in -70..=35 {
+    add_line(pen, vec2(12.0 * F64(at), 0.0), vec2(12.0 * F64(at) + hem_depth, hem_depth))
+  }
+
+  stroke(pen, "rgb(255 77 67 / 0.65)", 1.3 * sight.boldness.sqrt())
+  pen.restore()
 }
 
 // A streak is solid where the water is outside, and dotted where it's beneath a cover.

@@ -90,6 +90,14 @@ pub fn bearing_of(point: Point) -> Bearing {
   )
 }
 
+// Averages directions on the standing tent, so the middle of what's on the join is there too. If
+// they balance out, it's the front.
+pub fn mean_bearing(bearings: [Bearing]) -> Bearing {
+  var pull = vec2(0.0, 0.001)
+  for bearing in bearings { pull += heading(2.0 * F64(bearing - half_circle)) }
+  bearing_of(heading(tenths_from_straight_down(pull) / 2.0))
+}
+
 pub fn is_on_tent(point: Point) -> Bool {
   point.y >= 0.0 and smoke_hole_depth <= point.length() <= hem_depth
 }

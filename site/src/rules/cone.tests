@@ -24,3 +24,8 @@ test "spots touch across the join, but not past the smoke hole" {
   expect Spot { run: 0, step: 0 }.neighbors()
     == [Spot { run: 1, step: 0 }, Spot { run: 359, step: 0 }, Spot { run: 0, step: 1 }]
 }
+
+test "a mean bearing takes the short way round" {
+  expect mean_bearing([1700, 300]) == 100 and mean_bearing([500, 700]) == 600
+  expect mean_bearing([450, 1350]) == 900
+}

@@ -142,10 +142,7 @@ fn place(spot: Spot) -> Int { spot.run * step_count + spot.step }
 pub fn Leak.marker(self) -> Spot {
   claim @spots.has(result)
 
-  // Runs are counted from the first spot, so that a leak on the join has its middle there too.
-  first = cone.run_bearing(@spots[0].run)
-  round = @spots.sum(spot => cone.offset(first, cone.run_bearing(spot.run))) / @spots.size
-  middle = cone.wrap(first + round)
+  middle = cone.mean_bearing(@spots.map(spot => cone.run_bearing(spot.run)))
   step = @spots.sum(spot => spot.step) / @spots.size
   @spots.min_by(spot => {
     cone.offset(middle, cone.run_bearing(spot.run)).abs()

@@ -18,10 +18,11 @@ pub view Board() {
       game.layout,
       game.chosen,
       weather.is_raining,
-      weather.seconds, advice.hint
+      weather.seconds,
+      advice.hint
 
     await next_draw()
-    if @canvas.wiped() is some(pen) { draw(pen) }
+    if @canvas.wiped() is some(pen) { draw(pen, @canvas.boldness) }
   }
 
   <canvas
@@ -39,17 +40,17 @@ pub view Board() {
   ></canvas>
 }
 
-fn draw(pen: Pen) {
+fn draw(pen: Pen, boldness: F64) {
   covers = game.kit.covers
   sheet.update(covers, game.layout)
-  board.draw(pen)
-  if weather.is_raining { picture.draw_water(pen, :unrolled, boldness: 1.0) }
+  board.draw(pen, boldness)
+  if weather.is_raining { picture.draw_water(pen, :unrolled, boldness) }
   if advice.hint is some(:place(laid)) {
     handles.draw_outline(pen, covers[laid.cover].shape, laid.pose, color: "#7dff9a")
   }
 
   if game.chosen is some(laid) {
     handles.draw_outline(pen, covers[laid.cover].shape, laid.pose)
-    handles.draw(pen, laid.pose)
+    handles.draw(pen, laid.pose, boldness)
   }
 }

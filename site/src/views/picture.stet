@@ -12,10 +12,18 @@ pub helper fitted(width: F64, height: F64, origin: Point) {
   pub var pixels_across = 1
   pub live pixels_down = (F64(@pixels_across) * height / width).to_int_clamped(1, 2400)
 
+  // Marks are drawn bolder on a narrow screen, or they'd be too small to read.
+  pub var boldness = 1.0
+
+  fn measure(canvas: HTMLCanvasElement) {
+    @pixels_across = surface.pixel_width(canvas)
+    @boldness = (0.8 * width / F64(max(canvas.client_width, 1))).clamp(1.0, 1.8)
+  }
+
   pub fn watch(canvas: HTMLCanvasElement) {
     @element = canvas
-    @pixels_across = surface.pixel_width(canvas)
-    ResizeObserver(_ => @pixels_across = surface.pixel_width(canvas)).observe(canvas)
+    measure(canvas)
+    ResizeObserver(_ => measure(canvas)).observe(canvas)
   }
 
   pub fn wiped() -> Pen? { surface.wiped(try @element, width, origin) }

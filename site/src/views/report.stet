@@ -24,6 +24,7 @@ pub view Report() {
     <p id="verdict" class.dry={weather.is_won} role="status">{@verdict}</p>
     if weather.has_reached_ground and not weather.shower.is_dry() { <Leaks/> }
     if weather.is_won { <Welcome/> }
+    if weather.is_raining { <Legend/> }
   </div>
 }
 
@@ -79,6 +80,9 @@ view Leaks() {
       </li>
     }
   </ol>
+}
+
+view Legend() {
   <ul class="legend">
     <li class="outside">"runs off"</li>
     <li class="under">"slips under"</li>
