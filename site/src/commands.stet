@@ -68,6 +68,12 @@ pub fn run(command: Command) {
 var listener = shortcuts.Listener()
 
 pub fn press(event: KeyEvent) {
-  offered = @available.map(command => command.shortcut())
+  var offered = @available.map(command => command.shortcut())
+
+  // A Mac's delete key is the one that other keyboards call Backspace.
+  if @available.has(:take_off) {
+    offered.push(shortcuts.Command { ..Command.take_off.shortcut(), keys: "backspace" })
+  }
+
   if @listener.press(event, offered) is some(command) { run(command) }
 }

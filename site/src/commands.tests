@@ -52,7 +52,7 @@ test "keys and buttons turn, move and take off the chosen cover" {
   expect seen_at(tab, 300.0, 190.0) == :ochre and seen_at(tab, 130.0, 365.0) == :bare
   for _ in 0..8 { tab.press("down") }
   expect seen_at(tab, 130.0, 365.0) == :ochre
-  tab.press("delete")
+  tab.press(each("delete", "backspace"))
   expect sledge(tab) == ["Fawn hide", "Ochre canvas"] and chosen(tab) == "Pick a cover to work on"
 }
 

@@ -39,7 +39,10 @@ pub fn click_sledge(cover: Int, event: PointerEvent) {
   if is_by_key or @dragged_to is none { game.bring_from_sledge(cover) }
 }
 
-fn is_free(event: PointerEvent) -> Bool { event.button == 0 and game.held is none }
+// On a Mac a press with Control opens a menu, and its release is never reported.
+fn is_free(event: PointerEvent) -> Bool {
+  event.button == 0 and not event.ctrl and game.held is none
+}
 
 fn begin(hand: Hand, event: PointerEvent) {
   @dragging_id = event.id

@@ -74,3 +74,13 @@ test "a second finger can't take over a drag, and a canceled touch puts the cove
   tab.cancel_touch()
   expect coverage(tab) == before
 }
+
+test "the wheel only turns a cover that's being dragged" {
+  tab = open_camp("Calving Ground")
+  playing.press_at(tab, -82.0, 98.0)
+  tab.scroll_by(css("#board"), 0.0, 120.0)
+  expect playing.chosen(tab) == "Red blanket turned 10°"
+  tab.pointer_up()
+  tab.scroll_by(css("#board"), 0.0, 120.0)
+  expect playing.chosen(tab) == "Red blanket turned 10°"
+}
