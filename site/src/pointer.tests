@@ -84,3 +84,14 @@ test "the wheel only turns a cover that's being dragged" {
   tab.scroll_by(css("#board"), 0.0, 120.0)
   expect playing.chosen(tab) == "Red blanket turned 10°"
 }
+
+test "a turned cover is drawn just where it can be picked up" {
+  // It's a wedge whose narrow end points to the right.
+  tab = open_camp("River Crossing")
+  tab.click("Lay Ochre canvas")
+  expect seen_at(tab, -140.0, 117.0) == :ochre and seen_at(tab, 140.0, 117.0) == :bare
+  drag(tab, (140.0, 117.0), (140.0, 117.0))
+  expect playing.chosen(tab) == "Pick a cover to work on"
+  drag(tab, (-140.0, 117.0), (-140.0, 117.0))
+  expect playing.chosen(tab) == "Ochre canvas turned 90°"
+}

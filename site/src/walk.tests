@@ -4,14 +4,15 @@ import ./playing { Look, lay, look_of, open_camp }
 with test_tabs
 
 // What shows on the middle of the standing tent, so far from its peak toward its hem.
-fn facing_me(tab: BrowserTab, share: F64) -> Look {
+fn facing_me(tab: BrowserTab, share: F64, aside: F64 = -3.0) -> Look {
   wait(1s)
   scale = tab.bounding_box(css("#tent")).width / 380.0
-  look_of(tab.color_at(css("#tent"), 187.0 * scale, (68.0 + 233.0 * share) * scale))
+  look_of(tab.color_at(css("#tent"), (190.0 + aside) * scale, (68.0 + 233.0 * share) * scale))
 }
 
 test "the standing tent has each cover on the side where it was laid" {
   tab = open_camp("Calving Ground")
+  expect facing_me(tab, 0.35, aside: -18.0) == :red and facing_me(tab, 0.35, aside: 18.0) != :red
   tab.click("Walk round to the left")
   expect facing_me(tab, 0.35) == :red and facing_me(tab, 0.8) != :olive
   tab.click("Walk round to the left")
