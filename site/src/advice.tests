@@ -1,5 +1,5 @@
-import test_tabs { css }
-import ./playing { open_camp, shower, verdict }
+import test_tabs { BrowserTab, css }
+import ./playing { color_at, open_camp, shower, verdict }
 
 with test_tabs
 
@@ -25,4 +25,20 @@ test "the hints lead to a dry tent, and stop at the next camp" {
     == ["Grandmother says, “Cream canvas belongs under Blue blanket.”"]
   tab.click("Do it for me")
   expect playing.layers(tab)[6..] == ["Blue blanket", "Cream canvas"]
+}
+
+// Looks below the hem, along the arc where the ochre canvas should have its lower left corner.
+fn shows_green_line(tab: BrowserTab) -> Bool {
+  List.filled_by(35, at => (-60.0 + 4.0 * F64(at / 5), 429.0 + 1.5 * F64(at % 5))).any(((x, y)) => {
+    color = color_at(tab, x, y)
+    color.g > color.r + 60
+  })
+}
+
+test "the green line is drawn where the cover should go, until the hint is put away" {
+  tab = open_camp("Calving Ground")
+  tab.click("Hint")
+  expect shows_green_line(tab)
+  tab.click("Hint")
+  expect not shows_green_line(tab)
 }

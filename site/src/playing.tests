@@ -45,8 +45,12 @@ pub fn coverage(tab: BrowserTab) -> Text { tab.texts(css("#coverage")).join("") 
 // What the board shows at a point.
 pub fn seen_at(tab: BrowserTab, x: F64, y: F64) -> Look {
   wait(300ms)
+  look_of(color_at(tab, x, y))
+}
+
+pub fn color_at(tab: BrowserTab, x: F64, y: F64) -> TestColor {
   (across, down) = on_board(tab, x, y)
-  look_of(tab.color_at(css("#board"), across, down))
+  tab.color_at(css("#board"), across, down)
 }
 
 pub type Look = bare | red | ochre | olive | other

@@ -1,14 +1,9 @@
-import test_tabs { BrowserTab, TestColor, css, wait }
+import test_tabs { css, wait }
 import ./playing {
-  chosen, coverage, drag, lap_wrongly, leaks, on_board, open_camp, shower, verdict,
+  chosen, color_at, coverage, drag, lap_wrongly, leaks, open_camp, shower, verdict,
 }
 
 with test_tabs
-
-fn color_at(tab: BrowserTab, x: F64, y: F64) -> TestColor {
-  (across, down) = on_board(tab, x, y)
-  tab.color_at(css("#board"), across, down)
-}
 
 test "a gap is reported once the drips reach the ground, and is hatched in red" {
   tab = open_camp("Calving Ground")
@@ -77,4 +72,14 @@ test "with reduced motion the answer comes at once" {
   tab.set_reduced_motion(true)
   tab.click("Test shower")
   expect leaks(tab).size == 1
+}
+
+test "a leak's number is drawn on it" {
+  tab = open_camp("Calving Ground")
+  shower(tab)
+
+  // The middle of the gap is 30 degrees to the right of straight down.
+  badge = test_tabs.TestColor { r: 217, g: 45, b: 36, a: 255 }
+  depths = List.filled_by(14, at => 230.0 + 6.0 * F64(at))
+  expect depths.any(depth => color_at(tab, 0.5 * depth, 0.866 * depth) == badge)
 }
