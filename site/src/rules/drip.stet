@@ -36,13 +36,7 @@ pub fn trace(run: Run) -> List<Water> {
   claim every step in 0..step_count { is_explained(run, result, step) }
 
   var track = List<Water>()
-  for step in 0..step_count {
-    invariant track.size == step
-    invariant every earlier in 0..step { is_true_to_life(run, track, earlier) }
-    invariant every earlier in 0..step { is_explained(run, track, earlier) }
-
-    track.push(flow(run, track))
-  }
+  for step in 0..step_count { track.push(flow(run, track)) }
 
   track
 }
@@ -87,7 +81,7 @@ fn upper_edge(run: Run, track: [Water], over: Int) -> Int {
 
   var edge = track.size
   while run.has(over, edge - 1) {
-    invariant 1 <= edge <= track.size
+    // Had the water been on `over` or outside it at any of these steps, it still would be.
     invariant every step in edge..=track.size {
       run.has(over, step) and is_beneath(track, step - 1, over)
     }

@@ -81,11 +81,6 @@ fn gather(tracks: [List<Water>]) -> List<Leak> {
   var leaks = List<Leak>()
   var is_reached = List.filled(run_count * step_count, false)
   for run in 0..run_count {
-    invariant every leak in leaks { is_real(tracks, leak) }
-    invariant if leaks.is_empty() {
-      not is_reached.has(true) and every earlier in 0..run { drip.is_shed(tracks[earlier]) }
-    }
-
     for step in 0..step_count {
       invariant every leak in leaks { is_real(tracks, leak) }
       invariant if leaks.is_empty() {
