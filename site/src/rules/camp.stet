@@ -29,8 +29,8 @@ pub fn Kit.runs(self, layout: Layout) -> List<Run> { footprint.runs(layout, @sha
 pub table story(camp: Camp) -> Str {
   :calving     => "The tent is half dressed. Drag on the last two covers, and try a shower."
   :hurried     => "Not a pole shows, but it was dressed in the dark. Mend the order of the layers."
-  :river       => "The sledge tipped at the ford. Turn each cover to fit, and work from the ground up."
-  :rut         => "A bull has holed two covers. A patch has an upper edge too, so tuck it under something."
+  :river       => "The sledge tipped at the ford. Turn each cover to fit, and start at the hem."
+  :rut         => "A bull has holed two covers. A patch has an upper edge too, so tuck it in."
   :first_snow  => "The canvas has mostly worn out. Hides have legs, and sleet finds the notches."
   :polar_night => "A thaw is blowing in, and only fur will do. Two of the hides are torn."
 }
