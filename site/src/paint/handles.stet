@@ -2,7 +2,6 @@
 import browser
 import vectors { vec2 }
 import ../rules/cone { Point, hem_depth }
-import ../rules/footprint
 import ../rules/hand
 import ../rules/layout { Pose }
 import ../rules/shape { Shape }
@@ -12,20 +11,19 @@ import ./surface { Pen, disc, stroke }
 const chalk = "#fff8e6"
 const ink = "#1a1410"
 
-// Outlines the whole of a cover, even where it's buried or hangs past the hem.
+// Outlines a cover, even where it's buried or hangs past the hem.
 pub fn draw_outline(pen: Pen, shape: Shape, pose: Pose, color: Str = chalk) {
   pen.save()
   pen.begin_path()
   pen.rect(-2.0 * hem_depth, -sheet.overlap, 4.0 * hem_depth, 2.0 * hem_depth)
   pen.clip()
-  pen.begin_path()
-  for ring in shape.map(point => footprint.unrolled(pose, point)).rings {
-    surface.add_ring(pen, ring)
-    surface.add_ring(pen, ring.map(point => -point))
-  }
+  sheet.in_place(pen, pose, () => {
+    pen.begin_path()
+    for ring in shape.rings { surface.add_ring(pen, ring) }
+    stroke(pen, "rgb(0 0 0 / 0.45)", 4.0)
+    stroke(pen, color, 2.0, dashes: [7.0, 6.0])
+  })
 
-  stroke(pen, "rgb(0 0 0 / 0.45)", 4.0)
-  stroke(pen, color, 2.0, dashes: [7.0, 6.0])
   pen.restore()
 }
 

@@ -34,25 +34,28 @@ pub fn update(covers: List<Cover>, layout: Layout) {
   surface.add_circle(pen, vec2(0.0, 0.0), smoke_hole_depth)
   pen.clip(:evenodd)
   for laid in layout.layers {
-    // Half a turn of the half disc is once round the tent, so this draws what's across the join.
-    for laps in [0.0, pi] { lay(pen, covers[laid.cover], laid.pose, laps) }
+    in_place(pen, laid.pose, () => cover_art.draw(pen, covers[laid.cover]))
   }
 
   pen.restore()
 }
 
-fn lay(pen: Pen, cover: Cover, pose: Pose, further_round: F64) {
-  pen.save()
-  pen.rotate(cone.radians(F64(half_circle - pose.bearing)) + further_round)
+// Runs `draw_cover` with the pen's origin at a cover's middle. It does so twice, since half a turn
+// of the half disc is once round the tent, and the second time draws what's across the join.
+pub fn in_place(pen: Pen, pose: Pose, draw_cover: fn()) {
+  for further_round in [0.0, pi] {
+    pen.save()
+    pen.rotate(cone.radians(F64(half_circle - pose.bearing)) + further_round)
 
-  // As in the rules, a cover reaches at most halfway round the tent.
-  pen.begin_path()
-  pen.rect(-hem_depth, 0, width, hem_depth)
-  pen.clip()
-  pen.translate(0, pose.depth)
-  pen.rotate(F64(pose.turn).to_radians())
-  cover_art.draw(pen, cover)
-  pen.restore()
+    // As in the rules, a cover reaches at most halfway round the tent.
+    pen.begin_path()
+    pen.rect(-width, 0, 2.0 * width, width)
+    pen.clip()
+    pen.translate(0, pose.depth)
+    pen.rotate(F64(pose.turn).to_radians())
+    draw_cover()
+    pen.restore()
+  }
 }
 
 // Draws the picture with the peak at the pen's origin.

@@ -126,6 +126,7 @@ fn draw_wrong_laps(pen: Pen, trails: [Trail], sight: Sight) {
 // Numbers the leaks as the report does. A number stands off from its spot, so as not to hide it.
 pub fn draw_markers(pen: Pen, markers: [Spot], sight: Sight) {
   size = 13.0 * sight.boldness.sqrt()
+  var badges = List<Point>()
   for at, spot in markers {
     if spot.step >= sight.reach or not sight.sees(spot.run) { continue }
     place = sight.place(spot.run, 0.0, F64(spot.step) + 0.5)
@@ -134,10 +135,27 @@ pub fn draw_markers(pen: Pen, markers: [Spot], sight: Sight) {
     add_circle(pen, place, size * (0.3 + 1.2 * ripple))
     stroke(pen, "rgb(255 255 255 / {1.0 - ripple})", 1.5)
 
-    badge = sight.place(spot.run, 0.0, F64(spot.step) + 5.0 + 4.0 / sight.boldness)
+    below = sight.place(spot.run, 0.0, F64(spot.step) + 5.0 + 4.0 / sight.boldness)
+    badge = clear_of(badges, below, 2.0 * size)
+    badges.push(badge)
     surface.line(pen, place, badge, "white", 1.5)
     surface.disc(pen, badge, size, "#d92d24")
     stroke(pen, "white", 1.5)
     surface.label(pen, "{at + 1}", badge, "white", size * 1.15)
   }
+}
+
+// The first place at or round `wanted` that's at least `room` from all the others. In a crowd there
+// may be none, and then it's `wanted`.
+fn clear_of(others: [Point], wanted: Point, room: F64) -> Point {
+  shifts = [(0.0, 0.0), (0.0, 1.1), (0.0, -1.1), (1.1, 0.0), (-1.1, 0.0), (0.0, -2.2)]
+  shifts
+      .map(((x, y)) => wanted + vec2(x, y) * room)
+      .first_where(place => others.all(other => (other - place).length() >= room))
+    else wanted
+}
+
+test "a number steps aside for one that's already there" {
+  expect clear_of([vec2(50.0, 0.0)], vec2(0.0, 0.0), 10.0) == vec2(0.0, 0.0)
+  expect clear_of([vec2(0.0, 4.0)], vec2(0.0, 0.0), 10.0) == vec2(0.0, -11.0)
 }
