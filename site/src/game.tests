@@ -39,6 +39,23 @@ test "a leaking tent, or a cover that's only held in place, wins nothing" {
   expect tab.count(css(".tick")) == 1
 }
 
+test "a shower at one camp doesn't win another, whichever tab moves on" {
+  tab = open_camp("A Hurried Pitch")
+  tab.click("Hint")
+  while tab.is_visible("Do it for me") { tab.click("Do it for me") }
+  tab.click("Calving Ground")
+  lap_rightly(tab)
+  shower(tab)
+  mover = if each(true, false) { tab } else { open_tab("/") }
+  mover.click("A Hurried Pitch")
+  wait(1s)
+  expect tab.texts(css("#camp")) == ["A Hurried Pitch"] and tab.count(css(".tick")) == 1
+
+  // Nor does the shower wait for the herders to come back.
+  tab.click("Calving Ground, dry with 5 covers")
+  expect tab.is_visible("Test shower")
+}
+
 test "each camp's tent is as it was left, even after a reload in the middle of a drag" {
   tab = open_camp("Calving Ground")
   lap_wrongly(tab)

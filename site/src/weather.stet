@@ -1,13 +1,16 @@
 // The test shower. It goes on until it's stopped, and what it finds is worked out from the tent as
 // it is now, so a leak can be mended in the rain and a report is never out of date.
 import ./game
+import ./rules/camp { Camp }
 import ./rules/cone { step_count }
 import ./rules/shower { Shower }
 import ./rules/trails
 
 const seconds_to_the_ground = 2.0
 
-pub var is_raining = false
+// A shower belongs to one camp, so the next camp's tent isn't in it even for an instant.
+var raining_at: Camp? = none
+pub live is_raining = @raining_at == game.camp
 pub var seconds = 0.0
 
 // How many steps down the slope the first drips have got.
@@ -24,7 +27,7 @@ pub live is_won = @has_reached_ground and game.held is none and @shower.is_dry()
 
 pub fn start_or_stop() {
   @seconds = 0.0
-  @is_raining = not @is_raining
+  @raining_at = if @is_raining { none } else { game.camp }
 }
 
 task fall {
@@ -49,5 +52,5 @@ task record_win {
 task clear_up_at_a_new_camp {
   restart on game.camp
 
-  @is_raining = false
+  @raining_at = none
 }
