@@ -28,6 +28,8 @@ pub fn Hand.from_sledge(cover: Int, askew: Int) -> Hand {
 
 // Takes a cover by whichever of its handles is within `reach` of a point.
 pub fn Hand.on_handle(layout: Layout, cover: Int, point: Point, reach: F64) -> Hand? {
+  claim if result is some(hand) { hand.cover == cover and hand.is_at_rest(layout) }
+
   pose = try layout.pose_of(cover)
   (to_knob, to_middle) = ((point - knob(pose)).length(), (point - middle(pose)).length())
   if min(to_knob, to_middle) > reach { return none }
@@ -37,13 +39,27 @@ pub fn Hand.on_handle(layout: Layout, cover: Int, point: Point, reach: F64) -> H
 
 // Takes the cover that shows at a point.
 pub fn Hand.on_cover(layout: Layout, shapes: [Shape], point: Point) -> Hand? {
+  claim if result is some(hand) { hand.is_at_rest(layout) }
+
   if not cone.is_on_tent(point) { return none }
   cover = try footprint.cover_at(layout, shapes, point)
   pose = try layout.pose_of(cover)
   Hand { cover, pose, hold: :sliding(footprint.grip_at(pose, point)) }
 }
 
+// Taking hold of a cover doesn't shift it.
+spec fn Hand.is_at_rest(self, layout: Layout) -> Bool { @let_go(layout) == layout }
+
 pub fn Hand.follow(edit self, point: Point) {
+  claim @cover == old @cover
+
+  // Sliding a cover doesn't turn it, and turning one doesn't slide it.
+  claim match old @hold {
+    :sliding(_) => @pose.turn == old @pose.turn
+    :turning =>
+      @pose == Pose { ..old @pose, turn: @pose.turn } and @is_over_tent == old @is_over_tent
+  }
+
   match copy @hold {
     :sliding(grip) => {
       @pose = footprint.dragged(@pose, grip, point)
@@ -60,6 +76,15 @@ pub fn Hand.follow(edit self, point: Point) {
 // How the tent would be if the cover were let go now.
 pub fn Hand.let_go(self, take layout: Layout) -> Layout {
   claim result.pose_of(@cover) == (if @is_over_tent { some(@pose) } else { none })
+
+  // A cover keeps its layer, and one from the sledge goes on the outside.
+  claim if @is_over_tent {
+    result.layer_of(@cover) == some(layout.layer_of(@cover) else layout.layers.size)
+  }
+
+  // The other covers stay where they were, and in the same order.
+  claim result.layers.filter(laid => laid.cover != @cover)
+    == layout.layers.filter(laid => laid.cover != @cover)
 
   var after = layout
   if @is_over_tent { after.lay(@cover, @pose) } else { after.take_off(@cover) }

@@ -34,9 +34,26 @@ pub fn Layout.new() -> Layout { Layout {} }
 
 // Lays the covers in turn. One that's named twice keeps its first layer and its last pose.
 pub fn Layout.of(covers: [Laid]) -> Layout {
+  claim if covers.all_distinct(laid => laid.cover) { result.layers == covers }
+  claim every laid in covers { result.has(laid.cover) }
+  claim every laid in result.layers {
+    covers.last_where(named => named.cover == laid.cover) == laid
+  }
+
+  claim every upper in 0..result.layers.size {
+    every lower in 0..upper {
+      first_named(covers, result.layers[lower].cover)
+        < first_named(covers, result.layers[upper].cover)
+    }
+  }
+
   var layout = Layout()
   for laid in covers { layout.lay(laid.cover, laid.pose) }
   layout
+}
+
+spec fn first_named(covers: [Laid], cover: Int) -> Int {
+  covers.find_where(laid => laid.cover == cover) else covers.size
 }
 
 pub fn Layout.layer_of(self, cover: Int) -> Int? {
