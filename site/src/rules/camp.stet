@@ -20,7 +20,12 @@ pub table Camp | title: Str {
 pub Camp is Json
 
 // `start` is how the tent is found, and `answer` is a way to make it dry.
-pub data Kit { covers: List<Cover>, start: Layout, answer: Layout }
+pub type Kit {
+  pub readonly covers: List<Cover>,
+  pub readonly start: Layout,
+  pub readonly answer: Layout,
+}
+  claim @start.fits(@covers.size) and @answer.fits(@covers.size)
 
 pub fn Kit.shapes(self) -> List<Shape> { @covers.map(cover => cover.shape) }
 

@@ -12,32 +12,76 @@ pub Journey is Json
 
 // What's saved may have been written by hand, so covers that the camp doesn't have are left out.
 pub fn Journey.layout(self, camp: Camp) -> Layout {
+  claim result.fits(camp.kit().covers.size)
+  claim match @pitch(camp) {
+    some(pitch) => if is_sound(pitch) { result.layers == pitch.layers }
+    none => result == camp.kit().start
+  }
+
   kit = camp.kit()
-  pitch = @pitches.first_where(saved => saved.camp == camp) else return kit.start
+  pitch = @pitch(camp) else return kit.start
   Layout.of(pitch.layers.filter(laid => 0 <= laid.cover < kit.covers.size))
 }
 
-pub fn Journey.fewest_covers(self, camp: Camp) -> Int? {
-  (try @pitches.first_where(saved => saved.camp == camp)).fewest_covers
+// It names only the camp's own covers, and none of them twice.
+spec fn is_sound(pitch: Pitch) -> Bool {
+  pitch.layers.all_distinct(laid => laid.cover)
+    and every laid in pitch.layers { 0 <= laid.cover < pitch.camp.kit().covers.size }
 }
+
+fn Journey.pitch(self, camp: Camp) -> read Pitch? {
+  @pitches.first_where(saved => saved.camp == camp)
+}
+
+pub fn Journey.fewest_covers(self, camp: Camp) -> Int? { (try @pitch(camp)).fewest_covers }
 
 // The next camp in the year whose tent hasn't yet been dry, going round to spring if need be.
 pub fn Journey.next_stop(self) -> Camp? {
+  claim (result is none) == every camp: Camp { @fewest_covers(camp) is not none }
+  claim if result is some(next) {
+    @fewest_covers(next) is none and every camp: Camp {
+      if @fewest_covers(camp) is none { moves(@camp, next) <= moves(@camp, camp) }
+    }
+  }
+
   waiting = Camp.all.filter(camp => @fewest_covers(camp) is none)
   waiting.first_where(camp => Int(camp) > Int(@camp)) else waiting.first()
 }
 
+// How many moves take the herders from one camp to another. It's a whole year to the same one.
+spec fn moves(from: Camp, to: Camp) -> Int {
+  if Int(to) > Int(from) { Int(to) - Int(from) } else { Int(to) - Int(from) + Camp.all.size }
+}
+
 pub fn Journey.keep(edit self, camp: Camp, layout: Layout) {
+  claim if layout.fits(camp.kit().covers.size) { @layout(camp) == layout }
+  claim @fewest_covers(camp) == old @fewest_covers(camp)
+  claim differ_only_at(camp, old self, self)
+
   @put(Pitch { camp, layers: layout.layers, fewest_covers: @fewest_covers(camp) })
 }
 
 pub fn Journey.keep_dry(edit self, camp: Camp, layout: Layout) {
+  claim if layout.fits(camp.kit().covers.size) { @layout(camp) == layout }
+  claim @fewest_covers(camp) == match old @fewest_covers(camp) {
+    some(best) if best <= layout.layers.size => some(best)
+    else => some(layout.layers.size)
+  }
+
+  claim differ_only_at(camp, old self, self)
+
   used = layout.layers.size
   @put(Pitch {
     camp,
     layers: layout.layers,
     fewest_covers: min(used, @fewest_covers(camp) else used),
   })
+}
+
+// The herders haven't moved, and every other camp has the same tent and the same best result.
+spec fn differ_only_at(camp: Camp, before: Journey, after: Journey) -> Bool {
+  after.camp == before.camp
+    and every other: Camp { other == camp or after.pitch(other) == before.pitch(other) }
 }
 
 fn Journey.put(edit self, pitch: Pitch) {
@@ -66,4 +110,19 @@ test "the next stop skips dry camps, and comes round to those that were passed o
   expect journey.next_stop() == :hurried
   for camp in Camp.all { journey.keep_dry(camp, Layout()) }
   expect journey.next_stop() is none
+}
+
+test "a journey comes back from its saved text as it was" (journey: Journey) {
+  expect json.decode<Journey>(json.encode(journey)) == journey
+}
+
+test "of two tents that were saved by hand for one camp, neither outlasts the next change" {
+  laid = Camp.rut.kit().answer.layers
+  var journey = Journey {
+    pitches: [Pitch { camp: :rut, layers: laid[..1] }, Pitch { camp: :rut, layers: laid[..2] }],
+  }
+
+  expect journey.layout(:rut).layers == laid[..1]
+  journey.keep(:rut, Layout.of(laid[..3]))
+  expect journey.pitches == [Pitch { camp: :rut, layers: laid[..3] }]
 }

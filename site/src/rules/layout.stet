@@ -65,6 +65,11 @@ pub fn Layout.layer_of(self, cover: Int) -> Int? {
 
 pub fn Layout.has(self, cover: Int) -> Bool { @layer_of(cover) is not none }
 
+// Every cover on the tent is one of the camp's.
+pub spec fn Layout.fits(self, cover_count: Int) -> Bool {
+  every laid in @layers { 0 <= laid.cover < cover_count }
+}
+
 pub fn Layout.pose_of(self, cover: Int) -> Pose? { @layers[try @layer_of(cover)].pose }
 
 // A cover that's new to the tent goes on the outside. One that's only moved keeps its layer.
