@@ -58,8 +58,15 @@ pub fn first_step_from(depth: F64) -> Int {
   ((depth - smoke_hole_depth) / step_length - 0.5).ceil().to_int_clamped(0, step_count)
 }
 
-// The spots that touch this one. The first and last runs are side by side.
+// Two spots touch if they share a side. The first and last runs are side by side.
+pub spec fn Spot.touches(self, other: Spot) -> Bool {
+  (round, down) = ((other.run - @run).abs(), (other.step - @step).abs())
+  (round == 0 and down == 1) or (down == 0 and (round == 1 or round == run_count - 1))
+}
+
 pub fn Spot.neighbors(self) -> List<Spot> {
+  claim every other: Spot { result.has(other) == @touches(other) }
+
   var found: List<Spot> = [
     Spot { run: (@run + 1) % run_count, step: @step },
     Spot { run: (@run + run_count - 1) % run_count, step: @step },
@@ -68,6 +75,14 @@ pub fn Spot.neighbors(self) -> List<Spot> {
   if @step > 0 { found.push(Spot { run: @run, step: @step - 1 }) }
   if @step < step_count - 1 { found.push(Spot { run: @run, step: @step + 1 }) }
   found
+}
+
+// Spots that touch still do when both are moved round the tent, wherever the join then falls.
+pub proof fn touching_ignores_the_join(spot: Spot, other: Spot, shift: RunIndex) {
+  claim Spot { ..spot, run: (spot.run + shift) % run_count }.touches(Spot {
+    ..other,
+    run: (other.run + shift) % run_count,
+  }) == spot.touches(other)
 }
 
 pub fn radians(tenths: F64) -> F64 { tenths * pi / F64(full_circle) }

@@ -16,6 +16,8 @@ pub type Shower {
   claim @runs.size == run_count and @tracks.size == run_count
   claim every index in 0..run_count { @tracks[index] == drip.trace(@runs[index]) }
   claim is_honest(@tracks, @leaks)
+  claim has_each_wet_spot_once(@tracks, @leaks)
+  claim has_each_fault_once(@tracks, @leaks)
 
 pub fn Shower.new(take runs: List<Run>) -> Shower {
   require runs.size == run_count
@@ -62,6 +64,58 @@ spec fn is_real(tracks: [List<Water>], leak: Leak) -> Bool {
     and every spot in leak.spots { cause_of(tracks[spot.run][spot.step]) == some(leak.cause) }
 }
 
+spec fn has_each_wet_spot_once(tracks: [List<Water>], leaks: [Leak]) -> Bool {
+  has_no_repeats(leaks) and every spot: Spot { is_wet(tracks, spot) == is_listed(leaks, spot) }
+}
+
+// One wrong lap or bare patch is never reported as two leaks, nor two patches as one.
+spec fn has_each_fault_once(tracks: [List<Water>], leaks: [Leak]) -> Bool {
+  has_each_lap_once(leaks) and every leak in leaks {
+    if leak.cause == :bare_spot { is_one_patch(tracks, leak.spots) }
+  }
+}
+
+spec fn is_wet(tracks: [List<Water>], spot: Spot) -> Bool {
+  tracks[spot.run][spot.step] is not :on(_)
+}
+
+spec fn is_bare(tracks: [List<Water>], spot: Spot) -> Bool {
+  tracks[spot.run][spot.step] == :through_bare_spot
+}
+
+spec fn is_listed(leaks: [Leak], spot: Spot) -> Bool {
+  any leak in leaks { leak.spots.has(spot) }
+}
+
+spec fn has_no_repeats(leaks: [Leak]) -> Bool {
+  every at, leak in leaks {
+    leak.spots.all_distinct(spot => spot) and every earlier in 0..at {
+      every spot in leak.spots { not leaks[earlier].spots.has(spot) }
+    }
+  }
+}
+
+spec fn has_each_lap_once(leaks: [Leak]) -> Bool {
+  every at, leak in leaks {
+    leak.cause == :bare_spot or every earlier in 0..at { leaks[earlier].cause != leak.cause }
+  }
+}
+
+// The spots hang together, and no other bare spot touches them.
+spec fn is_one_patch(tracks: [List<Water>], spots: [Spot]) -> Bool {
+  is_connected(spots) and every spot in spots {
+    every next: Spot {
+      if spot.touches(next) and is_bare(tracks, next) { spots.has(next) }
+    }
+  }
+}
+
+spec fn is_connected(spots: [Spot]) -> Bool {
+  every at in 1..spots.size {
+    any earlier in 0..at { spots[earlier].touches(spots[at]) }
+  }
+}
+
 spec fn is_whole(tracks: [List<Water>]) -> Bool {
   tracks.size == run_count and every track in tracks { track.size == step_count }
 }
@@ -77,16 +131,30 @@ fn cause_of(water: Water) -> Cause? {
 fn gather(tracks: [List<Water>]) -> List<Leak> {
   proved require is_whole(tracks)
   claim is_honest(tracks, result)
+  claim has_each_wet_spot_once(tracks, result)
+  claim has_each_fault_once(tracks, result)
 
   var leaks = List<Leak>()
   var is_reached = List.filled(run_count * step_count, false)
   for run in 0..run_count {
     for step in 0..step_count {
       invariant every leak in leaks { is_real(tracks, leak) }
-      invariant if leaks.is_empty() {
-        not is_reached.has(true)
-          and (every earlier in 0..run { drip.is_shed(tracks[earlier]) })
-          and every above in 0..step { tracks[run][above] is :on(_) }
+      invariant has_no_repeats(leaks)
+      invariant has_each_fault_once(tracks, leaks)
+      invariant is_reached.size == run_count * step_count
+      invariant every seen: Spot {
+        is_reached[place(seen)] == (is_bare(tracks, seen) and is_listed(leaks, seen))
+      }
+
+      // Every wet spot that has been passed is listed, and only bare patches have run on ahead.
+      invariant every seen: Spot {
+        if is_wet(tracks, seen) and place(seen) < run * step_count + step { is_listed(leaks, seen) }
+      }
+
+      invariant every seen: Spot {
+        if not is_bare(tracks, seen) and is_listed(leaks, seen) {
+          place(seen) < run * step_count + step
+        }
       }
 
       cause = cause_of(tracks[run][step]) else continue
@@ -99,10 +167,23 @@ fn gather(tracks: [List<Water>]) -> List<Leak> {
     }
   }
 
+  prove every run in 0..run_count {
+    every step in 0..step_count {
+      if is_wet(tracks, Spot { run, step }) { leaks.size > 0 }
+    }
+  }
+
   leaks
 }
 
 fn add_spot(edit leaks: List<Leak>, cause: Cause, spot: Spot) {
+  claim every other: Spot {
+    is_listed(leaks, other) == (other == spot or is_listed(old leaks, other))
+  }
+
+  claim if has_no_repeats(old leaks) and not is_listed(old leaks, spot) { has_no_repeats(leaks) }
+  claim if has_each_lap_once(old leaks) { has_each_lap_once(leaks) }
+
   match leaks.find_where(leak => leak.cause == cause) {
     some(at) => leaks[at].spots.push(spot)
     none => leaks.push(Leak { cause, spots: [spot] })
@@ -112,13 +193,51 @@ fn add_spot(edit leaks: List<Leak>, cause: Cause, spot: Spot) {
 // Spreads out from a bare spot to all those that it touches, across the join too.
 fn bare_patch(tracks: [List<Water>], start: Spot, edit is_reached: List<Bool>) -> List<Spot> {
   proved require is_whole(tracks) and tracks[start.run][start.step] == :through_bare_spot
+  proved require is_reached.size == run_count * step_count and not is_reached[place(start)]
+  proved require every spot: Spot {
+    every next: Spot {
+      if is_reached[place(spot)] and spot.touches(next) and is_bare(tracks, next) {
+        is_reached[place(next)]
+      }
+    }
+  }
+
   claim is_real(tracks, Leak { cause: :bare_spot, spots: result })
+  claim result.has(start) and result.all_distinct(spot => spot)
+  claim is_one_patch(tracks, result)
+  claim is_reached.size == old is_reached.size
+  claim every spot in result { not (old is_reached)[place(spot)] }
+  claim every spot: Spot {
+    is_reached[place(spot)] == ((old is_reached)[place(spot)] or result.has(spot))
+  }
 
   var patch: List<Spot> = [start]
   is_reached[place(start)] = true
   var done = 0
   while done < patch.size {
-    for next in patch[done].neighbors() {
+    invariant every at in 0..done {
+      every next: Spot {
+        if patch[at].touches(next) and is_bare(tracks, next) { is_reached[place(next)] }
+      }
+    }
+
+    neighbors = patch[done].neighbors()
+    for tried, next in neighbors {
+      invariant done < patch.size
+        and patch[0] == start
+        and is_connected(patch)
+        and patch.all_distinct(spot => spot)
+      invariant every spot in patch { is_bare(tracks, spot) and not (old is_reached)[place(spot)] }
+      invariant is_reached.size == old is_reached.size
+      invariant every spot: Spot {
+        is_reached[place(spot)] == ((old is_reached)[place(spot)] or patch.has(spot))
+      }
+
+      invariant every other: Spot { neighbors.has(other) == patch[done].touches(other) }
+      invariant every other in neighbors[..tried] {
+        if is_bare(tracks, other) { is_reached[place(other)] }
+      }
+
       if tracks[next.run][next.step] == :through_bare_spot and not is_reached[place(next)] {
         is_reached[place(next)] = true
         patch.push(next)
