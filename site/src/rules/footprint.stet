@@ -1,14 +1,14 @@
 // Where a cover's shape falls on the tent. A cone can be wrapped without stretching, so the shape
 // is the same on the unrolled cone as it is on the ground.
 import vectors { vec2 }
-import ./cone { Point, half_circle, run_count }
+import ./cone { Point, RunIndex, half_circle, run_count, step_count }
 import ./drip { Run, Span }
-import ./layout { Layout, Pose }
+import ./layout { Depth, Laid, Layout, Pose, Turn }
 import ./shape { Shape }
 
 // Where a point of a cover would be if the tent were turned to bring the cover below the peak.
-fn below_peak(pose: Pose, point: Point) -> Point {
-  rotated(point, F64(pose.turn)) + vec2(0.0, F64(pose.depth))
+fn below_peak(depth: Depth, turn: Turn, point: Point) -> Point {
+  rotated(point, F64(turn)) + vec2(0.0, F64(depth))
 }
 
 pub fn rotated(point: Point, degrees: F64) -> Point {
@@ -18,7 +18,7 @@ pub fn rotated(point: Point, degrees: F64) -> Point {
 // Where a point of a cover is on the unrolled cone. It may be beyond an edge of the half disc, and
 // then the same place on the tent is also straight across the peak from it.
 pub fn unrolled(pose: Pose, point: Point) -> Point {
-  rotated(below_peak(pose, point), F64(half_circle - pose.bearing) / 10.0)
+  rotated(below_peak(pose.depth, pose.turn, point), F64(half_circle - pose.bearing) / 10.0)
 }
 
 // Which point of a cover is at this point of the unrolled cone.
@@ -46,23 +46,77 @@ pub fn cover_at(layout: Layout, shapes: [Shape], point: Point) -> Int? {
 // tent each way, and whatever is above the smoke hole or below the hem is folded back.
 pub fn runs(layout: Layout, shapes: [Shape]) -> List<Run> {
   claim result.size == run_count
+  claim every index in 0..run_count { is_dressed(result[index], index, layout.layers, shapes) }
 
-  placed = layout.layers.map(laid => shapes[laid.cover].map(point => below_peak(laid.pose, point)))
-  List.filled_by(run_count, index => {
-    var spans = List<Span>()
+  placed = layout.layers.map(laid => hung(shapes[laid.cover], laid.pose.depth, laid.pose.turn))
+  var found = List<Run>()
+  for index in 0..run_count {
+    invariant found.size == index
+    invariant every done in 0..index { is_dressed(found[done], done, layout.layers, shapes) }
+
+    var run = Run { spans: [] }
     for layer, laid in layout.layers {
-      round = cone.offset(laid.pose.bearing, cone.run_bearing(index))
-      for pair in placed[layer].crossings(cone.heading(F64(round))).chunks(2) {
-        span = Span {
-          layer,
-          from: cone.first_step_from(pair[0]),
-          to: cone.first_step_from(pair[1]),
-        }
+      invariant is_dressed(run, index, layout.layers[..layer], shapes)
 
-        if span.from < span.to { spans.push(span) }
-      }
+      round = cone.offset(laid.pose.bearing, cone.run_bearing(index))
+      add_spans(edit run, layer, placed[layer].crossings(cone.heading(F64(round))))
     }
 
-    Run { spans }
-  })
+    found.push(run)
+  }
+
+  found
+}
+
+fn hung(shape: Shape, depth: Depth, turn: Turn) -> Shape {
+  shape.map(point => below_peak(depth, turn, point))
+}
+
+fn add_spans(edit run: Run, layer: Int, crossings: [F64]) {
+  proved require crossings.size % 2 == 0
+  claim has_gained(old run, run, layer, crossings)
+
+  for pair in 0..crossings.size / 2 {
+    invariant has_gained(old run, run, layer, crossings[..2 * pair])
+
+    from = cone.first_step_from(crossings[2 * pair])
+    to = cone.first_step_from(crossings[2 * pair + 1])
+    if from < to { run.spans.push(Span { layer, from, to }) }
+  }
+}
+
+spec fn has_gained(before: Run, after: Run, added: Int, crossings: [F64]) -> Bool {
+  every layer: Int {
+    every step in 0..step_count {
+      after.has(layer, step)
+        == (before.has(layer, step) or (layer == added and is_between(crossings, step)))
+    }
+  }
+}
+
+// A run has a layer at a step just when the cover at that place in the layout lies there.
+pub spec fn is_dressed(run: Run, index: RunIndex, layers: [Laid], shapes: [Shape]) -> Bool {
+  every layer: Int {
+    every step in 0..step_count {
+      run.has(layer, step)
+        == (0 <= layer < layers.size and lies_on(layers[layer], shapes, index, step))
+    }
+  }
+}
+
+// Whether a cover is on a spot goes by its own shape and pose, whatever else is on the tent.
+pub spec fn lies_on(laid: Laid, shapes: [Shape], index: RunIndex, step: Int) -> Bool {
+  round = cone.offset(laid.pose.bearing, cone.run_bearing(index))
+  is_between(
+    hung(shapes[laid.cover], laid.pose.depth, laid.pose.turn).crossings(cone.heading(F64(round))),
+    step,
+  )
+}
+
+spec fn is_between(crossings: [F64], step: Int) -> Bool {
+  any pair in 0..crossings.size / 2 {
+    cone.first_step_from(crossings[2 * pair])
+      <= step
+      < cone.first_step_from(crossings[2 * pair + 1])
+  }
 }

@@ -1,6 +1,3 @@
-import ./cone { step_count }
-import ./layout { Laid }
-
 // An L with a square hole in its corner. It's off the whole numbers, so that no run goes exactly
 // along an edge.
 const boot = Shape {
@@ -29,6 +26,14 @@ test "a cloth lies on the steps between its upper and lower edges" {
 
   turned = runs(only(Pose { bearing: 902, depth: 210, turn: 90 }), cloth)
   expect turned[180].spans == [Span { layer: 0, from: 40, to: 73 }]
+}
+
+test "a span's layer is its cover's place in the layout, and not its place on the sledge" {
+  shapes = [40.0, 100.0, 160.0].map(height => Shape.rectangle(100.0, height + 2.0))
+  pose = Pose { bearing: 902, depth: 220, turn: 0 }
+  found = runs(Layout.of([Laid { cover: 2, pose }, Laid { cover: 0, pose }]), shapes)
+  expect found[180].spans
+    == [Span { layer: 0, from: 33, to: 87 }, Span { layer: 1, from: 53, to: 67 }]
 }
 
 test "a cover on the join lies on both edges" {

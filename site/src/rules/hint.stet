@@ -3,7 +3,7 @@
 import ./camp { Kit }
 import ./footprint
 import ./layout { Laid, Layout }
-import ./shower { Shower }
+import ./tent
 
 // `cover` and `under` are covers.
 pub type Hint = none_needed | place(Laid) | tuck(cover: Int, under: Int)
@@ -12,7 +12,7 @@ pub type Hint = none_needed | place(Laid) | tuck(cover: Int, under: Int)
 const near_enough = 18.0
 
 pub fn next(kit: Kit, layout: Layout) -> Hint {
-  if Shower(kit.runs(layout)).is_dry() { return :none_needed }
+  if tent.is_dry(layout, kit.shapes()) { return :none_needed }
   misplaced(kit, layout, near_enough)
     else misordered(kit, layout)
     else misplaced(kit, layout, 0.0)

@@ -1,6 +1,7 @@
 import random
 import ./camp { Camp }
 import ./layout { Pose }
+import ./shower { Shower }
 
 fn ends_dry(kit: Kit, take start: Layout) -> Bool {
   var layout = start

@@ -17,11 +17,20 @@ pub fn Shape.map(self, move: fn(Point) -> Point) -> Shape {
 // The distances at which the line through the origin along `direction` goes in and out of the
 // shape, in order. They come in pairs, and `direction` has to be one unit long.
 pub fn Shape.crossings(self, direction: Point) -> List<F64> {
+  claim result.size % 2 == 0
+
   var found = List<F64>()
   for ring in @rings {
+    invariant found.size % 2 == 0
+
     var from = ring.last() else continue
     var from_side = direction.cross(from)
-    for to in ring {
+    spec starts_on_left = from_side > 0.0
+    for at, to in ring {
+      // A ring ends on the side where it began, so it crosses back as often as it crosses over.
+      invariant found.size % 2 == if (from_side > 0.0) == starts_on_left { 0 } else { 1 }
+      invariant at == 0 or (from_side > 0.0) == (direction.cross(ring[at - 1]) > 0.0)
+
       to_side = direction.cross(to)
 
       // A corner that's right on the line counts as being on one side, so it's crossed only once.
