@@ -1,5 +1,6 @@
 import test_tabs { BrowserTab, css }
 import ./playing { color_at, open_camp, shower, verdict }
+import ./rules/camp { Camp }
 
 with test_tabs
 
@@ -41,4 +42,18 @@ test "the green line is drawn where the cover should go, until the hint is put a
   expect shows_green_line(tab)
   tab.click("Hint")
   expect not shows_green_line(tab)
+}
+
+// The browser has its own sines and cosines, which the rules' tests don't use.
+test "the hints win every camp in the browser too" {
+  set_time_limit(120s)
+  tab = open_camp(each(Camp.all).title)
+  tab.set_reduced_motion(true)
+  tab.click("Hint")
+  for _ in 0..30 {
+    if tab.is_visible("Do it for me") { tab.click("Do it for me") }
+  }
+
+  tab.click("Test shower")
+  expect verdict(tab) == "Not a drop inside." and tab.count(css(".tick")) == 1
 }

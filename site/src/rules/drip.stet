@@ -140,7 +140,7 @@ pub fn is_shed(track: [Water]) -> Bool { track.all(water => water is :on(_)) }
 
 // These layers, one for each step, hand water from the smoke hole to the ground without its ever
 // having to climb.
-spec fn is_shingled(run: Run, layers: [Int]) -> Bool {
+pub spec fn is_shingled(run: Run, layers: [Int]) -> Bool {
   layers.size == step_count
     and (every step in 0..step_count { run.has(layers[step], step) })
     and every step in 1..step_count { layers[step] <= layers[step - 1] }

@@ -45,6 +45,8 @@ pub fn cover_at(layout: Layout, shapes: [Shape], point: Point) -> Int? {
 // Works out which layers lie on which steps of each run. A cover reaches at most halfway round the
 // tent each way, and whatever is above the smoke hole or below the hem is folded back.
 pub fn runs(layout: Layout, shapes: [Shape]) -> List<Run> {
+  require layout.fits(shapes.size)
+  claim never panics
   claim result.size == run_count
   claim every index in 0..run_count { is_dressed(result[index], index, layout.layers, shapes) }
 

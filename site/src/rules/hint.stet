@@ -2,7 +2,8 @@
 // many other ways to make a tent dry.
 import ./camp { Kit }
 import ./footprint
-import ./layout { Laid, Layout }
+import ./layout { Laid, Layout, Pose }
+import ./shape { Shape }
 import ./tent
 
 // `cover` and `under` are covers.
@@ -12,14 +13,45 @@ pub type Hint = none_needed | place(Laid) | tuck(cover: Int, under: Int)
 const near_enough = 18.0
 
 pub fn next(kit: Kit, layout: Layout) -> Hint {
-  if tent.is_dry(layout, kit.shapes()) { return :none_needed }
-  misplaced(kit, layout, near_enough)
-    else misordered(kit, layout)
-    else misplaced(kit, layout, 0.0)
-    else panic("the answer is dry, and spare covers can't make it leak")
+  claim (result == :none_needed) == tent.sheds_rain(layout, kit.shapes())
+  claim result == :none_needed or is_toward(kit.answer, layout, result)
+
+  find(kit, layout) else panic("every camp's answer is dry")
+}
+
+// Grandmother always has something to say, so long as her own answer is dry.
+fn find(kit: Kit, layout: Layout) -> Hint? {
+  claim if tent.sheds_rain(kit.answer, kit.shapes()) { result is not none }
+
+  claim (result == some(:none_needed)) == tent.sheds_rain(layout, kit.shapes())
+  claim if result is some(hint) { hint == :none_needed or is_toward(kit.answer, layout, hint) }
+
+  if tent.is_dry(layout, kit.shapes()) { return Hint.none_needed }
+  prove if layout.includes(kit.answer) { not tent.sheds_rain(kit.answer, kit.shapes()) } by {
+    if tent.sheds_rain(kit.answer, kit.shapes()) {
+      tent.spare_covers_do_no_harm(kit.answer, layout, kit.shapes())
+    }
+  }
+
+  far_out(kit, layout) else misordered(kit.answer, layout) else slightly_out(kit, layout)
+}
+
+// The hint names something that the answer has and the layout hasn't.
+spec fn is_toward(answer: Layout, layout: Layout, hint: Hint) -> Bool {
+  match hint {
+    :none_needed => false
+    :place(laid) => answer.layers.has(laid) and layout.pose_of(laid.cover) != laid.pose
+    :tuck(cover, under) => answer.is_under(cover, under) and layout.is_under(under, cover)
+  }
 }
 
 pub fn Hint.follow(self, edit layout: Layout) {
+  claim match self {
+    :none_needed => layout == old layout
+    :place(laid) => layout.pose_of(laid.cover) == laid.pose
+    :tuck(cover, under) => if old layout.is_under(under, cover) { layout.is_under(cover, under) }
+  }
+
   match self {
     :none_needed => {}
     :place(laid) => layout.lay(laid.cover, laid.pose)
@@ -27,23 +59,57 @@ pub fn Hint.follow(self, edit layout: Layout) {
   }
 }
 
-fn misplaced(kit: Kit, layout: Layout, slack: F64) -> Hint? {
+fn far_out(kit: Kit, layout: Layout) -> Hint? {
   Hint.place(try kit.answer.layers.first_where(wanted => {
     pose = layout.pose_of(wanted.cover) else return true
-    kit.covers[wanted.cover].shape.rings[0].any(corner => {
-      (at, goal) = (footprint.unrolled(pose, corner), footprint.unrolled(wanted.pose, corner))
-
-      // A point and its opposite are the same place on the tent.
-      min((at - goal).length(), (at + goal).length()) > slack
-    })
+    pose != wanted.pose and is_far(kit.covers[wanted.cover].shape, pose, wanted.pose)
   }))
 }
 
+fn is_far(shape: Shape, pose: Pose, wanted: Pose) -> Bool {
+  shape.rings[0].any(corner => {
+    (at, goal) = (footprint.unrolled(pose, corner), footprint.unrolled(wanted, corner))
+
+    // A point and its opposite are the same place on the tent.
+    min((at - goal).length(), (at + goal).length()) > near_enough
+  })
+}
+
+fn slightly_out(kit: Kit, layout: Layout) -> Hint? {
+  Hint.place(
+    try kit.answer.layers.first_where(wanted => layout.pose_of(wanted.cover) != wanted.pose)
+  )
+}
+
 // Finds the innermost layer at which the order differs from the answer's, leaving out spare covers.
-fn misordered(kit: Kit, layout: Layout) -> Hint? {
-  for layer, laid in layout.layers.filter(laid => kit.answer.has(laid.cover)) {
-    wanted = kit.answer.layers[layer].cover
+fn misordered(answer: Layout, layout: Layout) -> Hint? {
+  proved require every laid in answer.layers { layout.has(laid.cover) }
+  claim if result is some(hint) { is_toward(answer, layout, hint) }
+  claim if result is none {
+    every upper in 0..answer.layers.size {
+      every lower in 0..upper {
+        layout.is_under(answer.layers[lower].cover, answer.layers[upper].cover)
+      }
+    }
+  }
+
+  var matched = 0
+  for layer, laid in layout.layers {
+    invariant 0 <= matched <= answer.layers.size
+    invariant every at, wanted in answer.layers {
+      (at < matched) == (layout.layer_of(wanted.cover) is some(found) and found < layer)
+    }
+
+    invariant every upper in 0..matched {
+      every lower in 0..upper {
+        layout.is_under(answer.layers[lower].cover, answer.layers[upper].cover)
+      }
+    }
+
+    if not answer.has(laid.cover) { continue }
+    wanted = answer.layers[matched].cover
     if wanted != laid.cover { return Hint.tuck(wanted, laid.cover) }
+    matched += 1
   }
 
   none

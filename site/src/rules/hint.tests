@@ -1,11 +1,15 @@
 import random
 import ./camp { Camp }
-import ./layout { Pose }
 import ./shower { Shower }
 
 fn ends_dry(kit: Kit, take start: Layout) -> Bool {
   var layout = start
-  for _ in 0..3 * kit.covers.size { next(kit, layout).follow(edit layout) }
+  for _ in 0..3 * kit.covers.size {
+    hint = next(kit, layout)
+    if hint == :none_needed { break }
+    hint.follow(edit layout)
+  }
+
   Shower(kit.runs(layout)).is_dry()
 }
 
@@ -27,4 +31,31 @@ test "a cover that's nearly right is left alone, even across the join" {
   var layout = copy kit.start
   layout.lay(0, Pose { bearing: 1790, depth: 300, turn: 0 })
   expect next(kit, layout) is :place(laid) and laid.cover == 4
+}
+
+test "covers that are nearly right are put right at last, with a spare one among them" {
+  kit = Camp.polar_night.kit()
+  var layout = copy kit.answer
+  for layer, laid in kit.answer.layers {
+    layout.lay(laid.cover, laid.pose.shifted(0, if layer < 6 { 17 } else { -17 }))
+  }
+
+  layout.lay(9, Pose { bearing: 1365, depth: 400, turn: 0 })
+  layout.restack(9, each(0..10))
+  expect far_out(kit, layout) is none
+  expect next(kit, layout) == :place(kit.answer.layers[0])
+  expect ends_dry(kit, layout)
+}
+
+test "the hints mend any changes to an answer" (camp: Camp, changes: List<(u8, Pose, u8)>) {
+  set_time_limit(120s)
+  kit = camp.kit()
+  var layout = copy kit.answer
+  for (number, pose, layer) in changes {
+    cover = number % kit.covers.size
+    layout.lay(cover, pose)
+    layout.restack(cover, layer % kit.covers.size)
+  }
+
+  expect ends_dry(kit, layout)
 }

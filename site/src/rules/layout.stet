@@ -66,8 +66,22 @@ pub fn Layout.layer_of(self, cover: Int) -> Int? {
 pub fn Layout.has(self, cover: Int) -> Bool { @layer_of(cover) is not none }
 
 // Every cover on the tent is one of the camp's.
-pub spec fn Layout.fits(self, cover_count: Int) -> Bool {
-  every laid in @layers { 0 <= laid.cover < cover_count }
+pub fn Layout.fits(self, cover_count: Int) -> Bool {
+  @layers.all(laid => 0 <= laid.cover < cover_count)
+}
+
+// It has all of the other layout's covers, in the same poses and the same order, and maybe more.
+pub spec fn Layout.includes(self, other: Layout) -> Bool {
+  (every laid in other.layers { @pose_of(laid.cover) == laid.pose })
+    and every upper in 0..other.layers.size {
+      every lower in 0..upper {
+        @is_under(other.layers[lower].cover, other.layers[upper].cover)
+      }
+    }
+}
+
+pub spec fn Layout.is_under(self, cover: Int, other: Int) -> Bool {
+  @layer_of(cover) is some(lower) and @layer_of(other) is some(upper) and lower < upper
 }
 
 pub fn Layout.pose_of(self, cover: Int) -> Pose? { @layers[try @layer_of(cover)].pose }

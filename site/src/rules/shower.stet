@@ -21,6 +21,8 @@ pub type Shower {
 
 pub fn Shower.new(take runs: List<Run>) -> Shower {
   require runs.size == run_count
+  claim never panics
+  claim terminates
   claim result.runs == runs
 
   tracks = runs.map(run => drip.trace(run))
@@ -215,12 +217,15 @@ fn bare_patch(tracks: [List<Water>], start: Spot, edit is_reached: List<Bool>) -
   is_reached[place(start)] = true
   var done = 0
   while done < patch.size {
+    decreases run_count * step_count - done
     invariant every at in 0..done {
       every next: Spot {
         if patch[at].touches(next) and is_bare(tracks, next) { is_reached[place(next)] }
       }
     }
 
+    // No spot is in the patch twice, so it can't outgrow the tent.
+    proof pigeonhole_in_range(patch, spot => place(spot), 0, run_count * step_count)
     neighbors = patch[done].neighbors()
     for tried, next in neighbors {
       invariant done < patch.size

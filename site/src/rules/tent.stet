@@ -1,13 +1,39 @@
 // A whole tent, where the rules about covers and the rules about water meet.
-import ./cone { Spot }
-import ./drip
-import ./footprint { lies_on }
-import ./layout { Layout }
+import ./cone { RunIndex, Spot, run_count, step_count }
+import ./drip { Run }
+import ./footprint { is_dressed, lies_on }
+import ./layout { Laid, Layout }
 import ./shape { Shape }
 import ./shower { Leak, Shower, every_leak_has_its_cause }
 
 pub fn is_dry(layout: Layout, shapes: [Shape]) -> Bool {
-  Shower(footprint.runs(layout, shapes)).is_dry()
+  claim result == sheds_rain(layout, shapes)
+
+  shower = Shower(footprint.runs(layout, shapes))
+  prove every index in 0..run_count {
+    drip.is_shed(shower.tracks[index]) == has_way_down(layout, shapes, index)
+  } by {
+    water_finds_any_way_down(layout, shapes, index, shower.runs[index])
+  }
+
+  shower.is_dry()
+}
+
+pub spec fn sheds_rain(layout: Layout, shapes: [Shape]) -> Bool {
+  layout.fits(shapes.size) and every index in 0..run_count { has_way_down(layout, shapes, index) }
+}
+
+spec fn has_way_down(layout: Layout, shapes: [Shape], index: RunIndex) -> Bool {
+  layout.fits(shapes.size) and any way: List<Laid> { is_way_down(layout, shapes, index, way) }
+}
+
+// These covers, one for each step of a run, each hand water to themselves or to one beneath.
+spec fn is_way_down(layout: Layout, shapes: [Shape], index: RunIndex, way: [Laid]) -> Bool {
+  layout.fits(shapes.size) and way.size == step_count and every step, laid in way {
+    layout.layers.has(laid)
+      and lies_on(laid, shapes, index, step)
+      and (step == 0 or laid == way[step - 1] or layout.is_under(laid.cover, way[step - 1].cover))
+  }
 }
 
 // A leak's layers are places in the layout, so the report names the covers that are at fault.
@@ -33,4 +59,33 @@ pub proof fn a_leak_blames_the_right_covers(
   }
 
   every_leak_has_its_cause(shower, leak, spot)
+}
+
+// However more covers are laid on a dry tent, and at whatever layers, it stays dry.
+pub proof fn spare_covers_do_no_harm(fewer: Layout, more: Layout, shapes: [Shape]) {
+  require more.fits(shapes.size) and more.includes(fewer) and sheds_rain(fewer, shapes)
+  claim sheds_rain(more, shapes)
+
+  prove every index in 0..run_count {
+    every way: List<Laid> {
+      if is_way_down(fewer, shapes, index, way) { is_way_down(more, shapes, index, way) }
+    }
+  }
+}
+
+proof fn water_finds_any_way_down(layout: Layout, shapes: [Shape], index: RunIndex, run: Run) {
+  require layout.fits(shapes.size) and is_dressed(run, index, layout.layers, shapes)
+  claim drip.is_shed(drip.trace(run)) == has_way_down(layout, shapes, index)
+
+  prove every way: List<Laid> {
+    if is_way_down(layout, shapes, index, way) { drip.is_shed(drip.trace(run)) }
+  } by {
+    drip.a_shingled_run_is_dry(run, way.map(laid => layout.layer_of(laid.cover) else 0))
+  }
+
+  if drip.is_shed(drip.trace(run)) {
+    drip.a_dry_run_is_shingled(run)
+    spec way = drip.trace(run).map(water => layout.layers[water.layer() else 0])
+    prove is_way_down(layout, shapes, index, way)
+  }
 }
