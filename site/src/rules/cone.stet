@@ -77,12 +77,14 @@ pub fn Spot.neighbors(self) -> List<Spot> {
   found
 }
 
+// Where a spot would be if it went so many runs round the tent.
+pub spec fn Spot.moved(self, shift: RunIndex) -> Spot {
+  Spot { ..self, run: (@run + shift) % run_count }
+}
+
 // Spots that touch still do when both are moved round the tent, wherever the join then falls.
 pub proof fn touching_ignores_the_join(spot: Spot, other: Spot, shift: RunIndex) {
-  claim Spot { ..spot, run: (spot.run + shift) % run_count }.touches(Spot {
-    ..other,
-    run: (other.run + shift) % run_count,
-  }) == spot.touches(other)
+  claim spot.moved(shift).touches(other.moved(shift)) == spot.touches(other)
 }
 
 pub fn radians(tenths: F64) -> F64 { tenths * pi / F64(full_circle) }

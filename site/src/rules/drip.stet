@@ -113,7 +113,8 @@ spec fn can_reach(track: [Water], step: Int, layer: Int) -> Bool {
   if step > 0 and track[step - 1] is :on(carrier) { layer <= carrier } else { true }
 }
 
-// A leak is blamed on a spot that really is bare, or on an edge that really is wrongly lapped.
+// A leak is blamed on a spot that really is bare, or on an edge that really is wrongly lapped. Of
+// several covers that the water slipped under, it's the outermost.
 pub spec fn is_explained(run: Run, track: [Water], step: Int) -> Bool {
   match track[step] {
     :on(_) => not run.is_bare(step)
@@ -121,6 +122,9 @@ pub spec fn is_explained(run: Run, track: [Water], step: Int) -> Bool {
     :through_lap(lap) => slipped_under(run, track, lap.over, lap.edge, step)
       and track[step - 1] == :on(lap.under)
       and not run.has(lap.under, step)
+      and every span in run.spans {
+        if span.from <= step < span.to { span.layer <= lap.over }
+      }
   }
 }
 
@@ -165,4 +169,47 @@ proof fn stays_outside(run: Run, layers: [Int], steps: Int) {
   claim every step in 0..steps { trace(run)[step] is :on(layer) and layer >= layers[step] }
 
   if steps > 0 { stays_outside(run, layers, steps - 1) }
+}
+
+// The water only depends on which layers are at each step, however they're cut into spans.
+pub proof fn like_runs_have_like_water(run: Run, twin: Run) {
+  require are_alike(run, twin)
+  claim trace(run) == trace(twin)
+
+  agree_down_to(run, twin, step_count)
+}
+
+pub spec fn are_alike(run: Run, twin: Run) -> Bool {
+  every layer: Int {
+    every step in 0..step_count { run.has(layer, step) == twin.has(layer, step) }
+  }
+}
+
+proof fn agree_down_to(run: Run, twin: Run, steps: Int) {
+  require are_alike(run, twin) and 0 <= steps <= step_count
+  claim every step in 0..steps { trace(run)[step] == trace(twin)[step] }
+
+  if steps > 0 {
+    agree_down_to(run, twin, steps - 1)
+    agree_at(run, twin, trace(run), trace(twin), steps - 1)
+  }
+}
+
+proof fn agree_at(run: Run, twin: Run, track: [Water], twin_track: [Water], step: Int) {
+  require are_alike(run, twin)
+    and 0 <= step < step_count
+    and track.size == step_count
+    and twin_track.size == step_count
+  require is_true_to_life(run, track, step) and is_explained(run, track, step)
+  require is_true_to_life(twin, twin_track, step) and is_explained(twin, twin_track, step)
+  require step == 0 or track[step - 1] == twin_track[step - 1]
+  claim track[step] == twin_track[step]
+
+  prove every span in run.spans {
+    if span.from <= step < span.to { twin.has(span.layer, step) }
+  }
+
+  prove every span in twin.spans {
+    if span.from <= step < span.to { run.has(span.layer, step) }
+  }
 }

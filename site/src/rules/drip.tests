@@ -53,6 +53,11 @@ test "a leak high up doesn't hide one that's lower down" {
   ]
 }
 
+test "of two covers that the water slips under, the outer one is blamed" {
+  expect leaks(run_of([(0, 0, 70), (1, 40, 120), (2, 55, 120)]))
+    == [(70, :through_lap(Lap { over: 2, under: 0, edge: 55 }))]
+}
+
 type Layer = Int where 0 <= it < 4
 type Twelfth = Int where 0 <= it <= 12
 

@@ -1,5 +1,5 @@
 // A test shower sends water down every run, and gathers what gets inside into leaks.
-import ./cone { Spot, run_count, step_count }
+import ./cone { RunIndex, Spot, run_count, step_count }
 import ./drip { Run, Water }
 
 // `over` and `under` are layers.
@@ -267,4 +267,72 @@ pub fn Leak.marker(self) -> Spot {
     cone.offset(middle, cone.run_bearing(spot.run)).abs()
       + cone.run_width * (spot.step - step).abs()
   }) else panic("a leak has at least one spot")
+}
+
+// If the water is the same but further round the tent, then so is each leak, spot for spot.
+pub proof fn leaks_follow_the_water(before: Shower, after: Shower, shift: RunIndex, leak: Leak) {
+  require every spot: Spot { after.water_at(spot.moved(shift)) == before.water_at(spot) }
+  require before.leaks.has(leak)
+  claim any twin in after.leaks { is_moved(leak, twin, shift) }
+
+  spec first = leak.spots[0].moved(shift)
+  prove is_listed(after.leaks, first)
+  if after.leaks.first_where(twin => twin.spots.has(first)) is some(twin) {
+    prove twin.cause == leak.cause
+    stays_together(before, after, shift, leak, twin)
+    spec back = (run_count - shift) % run_count
+    prove every spot: Spot {
+      spot.moved(shift).moved(back) == spot and spot.moved(back).moved(shift) == spot
+    }
+
+    stays_together(after, before, back, twin, leak)
+    prove is_moved(leak, twin, shift)
+  }
+}
+
+pub spec fn is_moved(leak: Leak, twin: Leak, shift: RunIndex) -> Bool {
+  twin.cause == leak.cause
+    and every spot: Spot { twin.spots.has(spot.moved(shift)) == leak.spots.has(spot) }
+}
+
+// Two leaks that share one spot, once the first has been moved, share all of the first's.
+proof fn stays_together(before: Shower, after: Shower, shift: RunIndex, leak: Leak, twin: Leak) {
+  require every spot: Spot { after.water_at(spot.moved(shift)) == before.water_at(spot) }
+  require before.leaks.has(leak) and after.leaks.has(twin) and twin.cause == leak.cause
+  require any spot in leak.spots { twin.spots.has(spot.moved(shift)) }
+  claim every spot in leak.spots { twin.spots.has(spot.moved(shift)) }
+
+  if leak.cause == :bare_spot {
+    prove is_one_patch(before.tracks, leak.spots) and is_one_patch(after.tracks, twin.spots)
+    prove every spot in leak.spots { is_bare(after.tracks, spot.moved(shift)) }
+    all_or_none(leak.spots, after.tracks, twin.spots, shift, leak.spots.size)
+  } else {
+    prove every spot in leak.spots { is_listed(after.leaks, spot.moved(shift)) }
+  }
+}
+
+proof fn all_or_none(
+  spots: [Spot],
+  tracks: [List<Water>],
+  patch: [Spot],
+  shift: RunIndex,
+  count: Int,
+) {
+  require is_whole(tracks)
+    and is_connected(spots)
+    and is_one_patch(tracks, patch)
+    and 0 <= count <= spots.size
+  require every spot in spots { is_bare(tracks, spot.moved(shift)) }
+  claim every at in 0..count {
+    patch.has(spots[at].moved(shift)) == patch.has(spots[0].moved(shift))
+  }
+
+  if count > 1 {
+    all_or_none(spots, tracks, patch, shift, count - 1)
+    spec last = spots[count - 1]
+    if spots[..count - 1].first_where(spot => spot.touches(last)) is some(earlier) {
+      cone.touching_ignores_the_join(earlier, last, shift)
+      prove last.moved(shift).touches(earlier.moved(shift))
+    }
+  }
 }

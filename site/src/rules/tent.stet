@@ -4,7 +4,7 @@ import ./drip { Run }
 import ./footprint { is_dressed, lies_on }
 import ./layout { Laid, Layout }
 import ./shape { Shape }
-import ./shower { Leak, Shower, every_leak_has_its_cause }
+import ./shower { Leak, Shower, every_leak_has_its_cause, is_moved, leaks_follow_the_water }
 
 pub fn is_dry(layout: Layout, shapes: [Shape]) -> Bool {
   claim result == sheds_rain(layout, shapes)
@@ -87,5 +87,46 @@ proof fn water_finds_any_way_down(layout: Layout, shapes: [Shape], index: RunInd
     drip.a_dry_run_is_shingled(run)
     spec way = drip.trace(run).map(water => layout.layers[water.layer() else 0])
     prove is_way_down(layout, shapes, index, way)
+  }
+}
+
+// The join is like any other line down the tent. Move every cover round by the same number of runs,
+// and the same leaks are found that much further round.
+pub proof fn leaks_ignore_the_join(
+  layout: Layout,
+  moved: Layout,
+  shapes: [Shape],
+  shift: RunIndex,
+  before: Shower,
+  after: Shower,
+) {
+  require layout.fits(shapes.size)
+  require moved.layers == layout.layers.map(laid => Laid {
+    ..laid,
+    pose: laid.pose.shifted(shift * cone.run_width, 0),
+  })
+
+  require before.runs == footprint.runs(layout, shapes)
+    and after.runs == footprint.runs(moved, shapes)
+  claim every spot: Spot { after.water_at(spot.moved(shift)) == before.water_at(spot) }
+  claim every leak in before.leaks {
+    any twin in after.leaks { is_moved(leak, twin, shift) }
+  }
+
+  prove every spot: Spot { after.water_at(spot.moved(shift)) == before.water_at(spot) } by {
+    spec index = spot.moved(shift).run
+    prove every layer, laid in layout.layers {
+      cone.offset(moved.layers[layer].pose.bearing, cone.run_bearing(index))
+        == cone.offset(laid.pose.bearing, cone.run_bearing(spot.run))
+    }
+
+    prove drip.are_alike(before.runs[spot.run], after.runs[index])
+    drip.like_runs_have_like_water(before.runs[spot.run], after.runs[index])
+  }
+
+  prove every leak in before.leaks {
+    any twin in after.leaks { is_moved(leak, twin, shift) }
+  } by {
+    leaks_follow_the_water(before, after, shift, leak)
   }
 }
