@@ -1,4 +1,4 @@
-import test_tabs { css, wait }
+import test_tabs { BrowserTab, TestColor, css, wait }
 import ./playing {
   chosen, color_at, coverage, drag, lap_wrongly, leaks, open_camp, shower, verdict,
 }
@@ -46,6 +46,42 @@ test "a tent that's all covered leaks until the upper edge is tucked under" {
   expect leaks(tab).size == 2
 }
 
+test "a leak names its covers rightly when their layers aren't in the sledge's order" {
+  tab = open_camp("Calving Ground")
+  lap_wrongly(tab)
+  tab.click("Cream canvas")
+  tab.click("Take off")
+  shower(tab)
+  words = "Water slips under the upper edge of Ochre canvas, and gets in where Fawn hide ends."
+  tab.click(css(".leaks .cause", text: words))
+  expect chosen(tab) == "Ochre canvas turned 0°"
+}
+
+// The depths on the board, 20 degrees to the right of straight down, that have this very color.
+fn depths_colored(tab: BrowserTab, r: u8, g: u8, b: u8) -> List<Int> {
+  List.filled_by(120, step => 40 + 3 * step).filter(depth => {
+    color_at(tab, 0.342 * F64(depth), 0.940 * F64(depth)) == TestColor { r, g, b, a: 255 }
+  })
+}
+
+test "a wrong lap is yellow at its upper edge and red where it gets in, until it's mended" {
+  tab = open_camp("Calving Ground")
+  lap_wrongly(tab)
+  tab.press("escape")
+  shower(tab)
+
+  // The canvas was cut to begin at a depth of 165, and the hide beneath it ends at about 280.
+  (yellow, red) = (depths_colored(tab, 255, 210, 63), depths_colored(tab, 255, 77, 67))
+  expect not yellow.is_empty() and yellow.all(depth => 160 <= depth <= 170)
+  expect not red.is_empty() and red.all(depth => 275 <= depth <= 285)
+
+  tab.click("Ochre canvas")
+  for _ in 0..2 { tab.click("Tuck under") }
+  tab.press("escape")
+  wait(500ms)
+  expect depths_colored(tab, 255, 210, 63) == [] and depths_colored(tab, 255, 77, 67) == []
+}
+
 test "a gap across the join is one leak" {
   tab = open_camp("Calving Ground")
   lap_wrongly(tab)
@@ -79,7 +115,7 @@ test "a leak's number is drawn on it" {
   shower(tab)
 
   // The middle of the gap is 30 degrees to the right of straight down.
-  badge = test_tabs.TestColor { r: 217, g: 45, b: 36, a: 255 }
+  badge = TestColor { r: 217, g: 45, b: 36, a: 255 }
   depths = List.filled_by(14, at => 230.0 + 6.0 * F64(at))
   expect depths.any(depth => color_at(tab, 0.5 * depth, 0.866 * depth) == badge)
 }
