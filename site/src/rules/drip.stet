@@ -189,27 +189,5 @@ proof fn agree_down_to(run: Run, twin: Run, steps: Int) {
   require are_alike(run, twin) and 0 <= steps <= step_count
   claim every step in 0..steps { trace(run)[step] == trace(twin)[step] }
 
-  if steps > 0 {
-    agree_down_to(run, twin, steps - 1)
-    agree_at(run, twin, trace(run), trace(twin), steps - 1)
-  }
-}
-
-proof fn agree_at(run: Run, twin: Run, track: [Water], twin_track: [Water], step: Int) {
-  require are_alike(run, twin)
-    and 0 <= step < step_count
-    and track.size == step_count
-    and twin_track.size == step_count
-  require is_true_to_life(run, track, step) and is_explained(run, track, step)
-  require is_true_to_life(twin, twin_track, step) and is_explained(twin, twin_track, step)
-  require step == 0 or track[step - 1] == twin_track[step - 1]
-  claim track[step] == twin_track[step]
-
-  prove every span in run.spans {
-    if span.from <= step < span.to { twin.has(span.layer, step) }
-  }
-
-  prove every span in twin.spans {
-    if span.from <= step < span.to { run.has(span.layer, step) }
-  }
+  if steps > 0 { agree_down_to(run, twin, steps - 1) }
 }

@@ -79,8 +79,6 @@ fn add_spans(edit run: Run, layer: Int, crossings: [F64]) {
   claim has_gained(old run, run, layer, crossings)
 
   for pair in 0..crossings.size / 2 {
-    invariant has_gained(old run, run, layer, crossings[..2 * pair])
-
     from = cone.first_step_from(crossings[2 * pair])
     to = cone.first_step_from(crossings[2 * pair + 1])
     if from < to { run.spans.push(Span { layer, from, to }) }

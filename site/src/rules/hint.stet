@@ -95,7 +95,6 @@ fn misordered(answer: Layout, layout: Layout) -> Hint? {
 
   var matched = 0
   for layer, laid in layout.layers {
-    invariant 0 <= matched <= answer.layers.size
     invariant every at, wanted in answer.layers {
       (at < matched) == (layout.layer_of(wanted.cover) is some(found) and found < layer)
     }

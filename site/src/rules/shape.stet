@@ -26,10 +26,9 @@ pub fn Shape.crossings(self, direction: Point) -> List<F64> {
     var from = ring.last() else continue
     var from_side = direction.cross(from)
     spec starts_on_left = from_side > 0.0
-    for at, to in ring {
+    for to in ring {
       // A ring ends on the side where it began, so it crosses back as often as it crosses over.
       invariant found.size % 2 == if (from_side > 0.0) == starts_on_left { 0 } else { 1 }
-      invariant at == 0 or (from_side > 0.0) == (direction.cross(ring[at - 1]) > 0.0)
 
       to_side = direction.cross(to)
 

@@ -143,7 +143,6 @@ fn gather(tracks: [List<Water>]) -> List<Leak> {
       invariant every leak in leaks { is_real(tracks, leak) }
       invariant has_no_repeats(leaks)
       invariant has_each_fault_once(tracks, leaks)
-      invariant is_reached.size == run_count * step_count
       invariant every seen: Spot {
         is_reached[place(seen)] == (is_bare(tracks, seen) and is_listed(leaks, seen))
       }
@@ -233,12 +232,10 @@ fn bare_patch(tracks: [List<Water>], start: Spot, edit is_reached: List<Bool>) -
         and is_connected(patch)
         and patch.all_distinct(spot => spot)
       invariant every spot in patch { is_bare(tracks, spot) and not (old is_reached)[place(spot)] }
-      invariant is_reached.size == old is_reached.size
       invariant every spot: Spot {
         is_reached[place(spot)] == ((old is_reached)[place(spot)] or patch.has(spot))
       }
 
-      invariant every other: Spot { neighbors.has(other) == patch[done].touches(other) }
       invariant every other in neighbors[..tried] {
         if is_bare(tracks, other) { is_reached[place(other)] }
       }
@@ -286,7 +283,6 @@ pub proof fn leaks_follow_the_water(before: Shower, after: Shower, shift: RunInd
     }
 
     stays_together(after, before, back, twin, leak)
-    prove is_moved(leak, twin, shift)
   }
 }
 
@@ -303,7 +299,6 @@ proof fn stays_together(before: Shower, after: Shower, shift: RunIndex, leak: Le
   claim every spot in leak.spots { twin.spots.has(spot.moved(shift)) }
 
   if leak.cause == :bare_spot {
-    prove is_one_patch(before.tracks, leak.spots) and is_one_patch(after.tracks, twin.spots)
     prove every spot in leak.spots { is_bare(after.tracks, spot.moved(shift)) }
     all_or_none(leak.spots, after.tracks, twin.spots, shift, leak.spots.size)
   } else {
@@ -332,7 +327,6 @@ proof fn all_or_none(
     spec last = spots[count - 1]
     if spots[..count - 1].first_where(spot => spot.touches(last)) is some(earlier) {
       cone.touching_ignores_the_join(earlier, last, shift)
-      prove last.moved(shift).touches(earlier.moved(shift))
     }
   }
 }

@@ -21,7 +21,6 @@ pub fn of(shower: Shower) -> List<Trail> {
   for run in 0..run_count {
     invariant every trail in trails { trail.run < run and is_true_to(shower, trail) }
     invariant every spot: Spot { spot.run >= run or is_passed(trails, spot.run, spot.step) }
-    invariant are_in_order(trails)
 
     more = down_run(shower, run)
     prove every spot: Spot {
@@ -91,7 +90,6 @@ fn down_run(shower: Shower, run: RunIndex) -> List<Trail> {
     }
 
     invariant every passed in 0..from { is_passed(trails, run, passed) }
-    invariant are_in_order(trails)
 
     if found.get(step + 1) != course {
       trails.push(Trail { run, from, to: step + 1, course })
@@ -159,7 +157,6 @@ pub proof fn leaks_are_drawn(shower: Shower, trail: Trail) {
     track[trail.to - 1] is :through_lap(lap) and lap.edge == trail.from
   }
 
-  prove is_true_to(shower, trail)
   prove course_at(shower, trail.run, trail.from) == trail.course
   if trail.course == :leaking {
     prove every wet in trail.from..step_count {
