@@ -38,40 +38,74 @@ Where the brief was silent, this is what was decided:
 - Rain is traced down 360 runs of 120 steps, which are about three pixels apart on a laptop. A gap
   that's narrower than that can go unnoticed.
 - A camp is won when a shower finds it dry and no cover is being held. Three camps can be won with
-  a cover to spare, and each camp remembers the fewest that you've used.
+  a cover to spare, and each camp remembers the fewest that you've used. A shower stops when you
+  leave the camp, and counts for no other.
 
 ## What's proved
 
-The proofs about water start from which layers lie on each step of each run. Working that out from
-the covers' shapes uses floating point, and is only tested.
+The proofs stop at two places. Whether one cover lies on one spot is worked out from its shape in
+floating point, and they take that answer as given. They also end at rules/, so that the page
+passes the rules the right things, and shows their answers, is only tested.
+
+**The water**
 
 - At every step, water is on the outermost cover that it can reach without climbing, and it's only
   inside if it can reach none.
-- A run is called dry exactly when its covers can hand water from the smoke hole to the ground,
-  each to itself or to one beneath. A shower is called dry exactly when every run is.
+- Each run has exactly the covers that lie on it, each at its own place in the layer order.
+- A tent is called dry exactly when, on every run, its covers can hand water from the smoke hole to
+  the ground, each to itself or to one beneath.
+- More covers can't make a dry tent leak, wherever they go and at whatever layer.
+- Working out a shower always ends, and never panics.
+
+**The leaks**
+
 - Every spot of a reported leak has the cause that's given. Either no cover is there, or the water
-  met the named cover's upper edge on a lower layer, and stayed beneath it until its own cover ended.
+  met the upper edge of the cover that's blamed, and stayed beneath it until the other cover that's
+  named ended. Of several covers over that spot, the outermost is blamed.
+- Every wet spot is in just one leak. Each bare patch is one leak, across the join too, and so is
+  each wrongly lapped pair of covers.
+- Move every cover round the tent by the same number of runs, and the same leaks are found that much
+  further round. The order in which they're listed, and the spot that has the number, may change.
+- Each spot is on just one of the trails that are handed to the pictures, and that trail says truly
+  whether the spot is bare, or its water is outside, under a seam or on its way in. A leaking trail
+  goes from the edge that's blamed to the spot where the water gets in. A dry tent has no leaking
+  or bare trails.
+- Coverage is 100% exactly when no step is bare.
+
+**The covers**
+
 - No cover is ever in the layer order twice. Moving one keeps its layer, and restacking or removing
   one leaves the others where they were and in the same order.
-- The distance round the tent between two bearings doesn't depend on where the join falls.
-- Coverage is 100% exactly when no step is bare.
+- Taking hold of a cover doesn't shift it, sliding doesn't turn it, and turning doesn't slide it.
+  When it's let go, no other cover moves or changes its order.
+- A tent that's kept in the journey comes back the same, and no other camp's changes. Only a win
+  changes a camp's best result, which never gets worse. Whatever a save says, it can't lay a cover
+  that the camp doesn't have. The next stop is the next camp round the year that hasn't been won.
+- Grandmother says that no hint is needed exactly when the tent is dry. Otherwise she has one, so
+  long as the camp's answer is dry. It names a place or a lap that the answer has and the tent
+  hasn't, and following it puts that right.
 
 ## What's only tested
 
-- Where a shape falls on the tent, that this is the same across the join, and that the rain, the
-  pointer and the pictures agree about it.
-- That each wet spot is in just one leak, and that a bare patch across the join is one leak.
+- Where a shape falls on the tent, and that the rain, the pointer and the pictures agree about it.
+- That a dragged cover follows the pointer.
 - Coverage figures below 100%.
-- That every camp can be made dry with room for a slip of the hand, and that the hints get there.
-- The page itself: dragging, interrupted drags, keys, undo, saving, the report's words, the colors
-  at chosen points of both pictures, and fitting a phone.
+- That every camp's answer is dry, with room for a slip of the hand, and when it's moved round by
+  part of a run. That the hints get there in the end.
+- That the journey comes back from its saved text.
+- The page itself: dragging, interrupted drags, keys, undo, saving, two tabs, when a camp is won,
+  the report's words and names, the colors at chosen points of both pictures, and fitting a phone.
 
 The scenery and the movement of the drops have only been looked at.
 
+Two things are checked on every call, since the page isn't proved to keep them: that a tent has only
+its own camp's covers, and that a shower has all 360 runs.
+
 ## The code
 
-It's all in site/src. rules/ has no vars or views: start with drip.stet, and then shower.stet. paint/
-draws on canvases, and views/ has the markup. The files at the top hold the state and the input.
+It's all in site/src. rules/ has no vars or views: start with drip.stet, then shower.stet, and then
+tent.stet, which has the claims about a whole tent. paint/ draws on canvases, and views/ has the
+markup. The files at the top hold the state and the input.
 
 The page uses Stet's look, icons, dialog, tooltips, shortcuts, extra/sortable and extra/undo. It
 leaves these parts:
