@@ -44,8 +44,8 @@ Where the brief was silent, this is what was decided:
 ## What's proved
 
 The proofs stop at two places. Whether one cover lies on one spot is worked out from its shape in
-floating point, and they take that answer as given. They also end at rules/, so that the page
-passes the rules the right things, and shows their answers, is only tested.
+floating point, and they take that answer as given. And they end at rules/, so what the page passes
+to the rules, and how it shows their answers, is only tested.
 
 **The water**
 
