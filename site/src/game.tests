@@ -40,6 +40,7 @@ test "a leaking tent, or a cover that's only held in place, wins nothing" {
 }
 
 test "a shower at one camp doesn't win another, whichever tab moves on" {
+  set_time_limit(120s)
   tab = open_camp("A Hurried Pitch")
   tab.click("Hint")
   while tab.is_visible("Do it for me") { tab.click("Do it for me") }

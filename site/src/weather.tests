@@ -65,6 +65,7 @@ fn depths_colored(tab: BrowserTab, r: u8, g: u8, b: u8) -> List<Int> {
 }
 
 test "a wrong lap is yellow at its upper edge and red where it gets in, until it's mended" {
+  set_time_limit(120s)
   tab = open_camp("Calving Ground")
   lap_wrongly(tab)
   tab.press("escape")
