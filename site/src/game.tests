@@ -1,7 +1,10 @@
+import json
 import test_tabs { BrowserTab, css, open_tab, wait }
 import ./playing {
   coverage, lap_wrongly, lay, layers, open_camp, point_at, press_at, shower, sledge, verdict,
 }
+import ./rules/camp { Camp }
+import ./rules/journey { Journey, Pitch }
 
 with test_tabs
 
@@ -78,6 +81,32 @@ test "undo doesn't take back what was done in another tab" {
   other = open_tab("/")
   other.click("Lay Ochre canvas")
   expect sledge(tab) == [] and tab.is_disabled("Undo")
+}
+
+// Another tab saves the first camp's tent, and this one is frozen or too busy to hear of it.
+fn save_unheard(tab: BrowserTab) {
+  pitch = Pitch { camp: :calving, layers: Camp.calving.kit().answer.layers[2..4] }
+  tab.store(:local, "herders-tent", json.encode(Journey { pitches: [pitch] }), is_heard: false)
+}
+
+test "a move doesn't replace a newer tent that this tab hadn't heard of" {
+  tab = open_camp("Calving Ground")
+  save_unheard(tab)
+  tab.click("Lay Fawn hide")
+  expect layers(tab) == ["Red blanket", "Ochre canvas"] and tab.is_disabled("Undo")
+  tab.click("Lay Fawn hide")
+  tab.reload()
+  expect layers(tab) == ["Fawn hide", "Red blanket", "Ochre canvas"]
+}
+
+test "nor does a win" {
+  tab = open_camp("Calving Ground")
+  lap_rightly(tab)
+  tab.click("Test shower")
+  save_unheard(tab)
+  wait(3s)
+  tab.reload()
+  expect layers(tab) == ["Red blanket", "Ochre canvas"] and tab.count(css(".tick")) == 1
 }
 
 test "a save that was written by hand can't lay a cover twice, or one that doesn't exist" {
