@@ -129,6 +129,6 @@ fn save(make_change: fn(edit Layout)) {
   if @held is not none { return }
   var changed = copy @settled
   make_change(edit changed)
-  here = @camp
-  if changed != @settled { @saved.change(it => it.keep(here, changed)) }
+  (here, was) = (@camp, copy @settled)
+  if changed != was { @saved.change(it => it.replace(here, was, changed)) }
 }

@@ -53,7 +53,21 @@ spec fn moves(from: Camp, to: Camp) -> Int {
   if Int(to) > Int(from) { Int(to) - Int(from) } else { Int(to) - Int(from) + Camp.all.size }
 }
 
-pub fn Journey.keep(edit self, camp: Camp, layout: Layout) {
+// Keeps a tent that was made from `was`. If another tab has changed it since, that work stands.
+pub fn Journey.replace(edit self, camp: Camp, was: Layout, layout: Layout) {
+  claim if old @layout(camp) != was {
+    self == old self
+  } else if layout.fits(camp.kit().covers.size) {
+    @layout(camp) == layout
+  }
+
+  claim @fewest_covers(camp) == old @fewest_covers(camp)
+  claim differ_only_at(camp, old self, self)
+
+  @keep(camp, layout)
+}
+
+fn Journey.keep(edit self, camp: Camp, layout: Layout) {
   claim if layout.fits(camp.kit().covers.size) { @layout(camp) == layout }
   claim @fewest_covers(camp) == old @fewest_covers(camp)
   claim differ_only_at(camp, old self, self)
@@ -62,7 +76,7 @@ pub fn Journey.keep(edit self, camp: Camp, layout: Layout) {
 }
 
 pub fn Journey.keep_dry(edit self, camp: Camp, layout: Layout) {
-  claim if layout.fits(camp.kit().covers.size) { @layout(camp) == layout }
+  claim @layout(camp) == old @layout(camp)
   claim @fewest_covers(camp) == match old @fewest_covers(camp) {
     some(best) if best <= layout.layers.size => some(best)
     else => some(layout.layers.size)
