@@ -43,8 +43,8 @@ fn forget_work_in_hand() {
 }
 
 pub fn record_dry_tent() {
-  (here, dry) = (@camp, copy @settled)
-  @saved.change(it => it.keep_dry(here, dry))
+  (here, covers_used) = (@camp, @settled.layers.size)
+  @saved.change(it => it.record_win(here, covers_used))
 }
 
 pub fn choose(cover: Int?) {
@@ -130,5 +130,5 @@ fn save(make_change: fn(edit Layout)) {
   var changed = copy @settled
   make_change(edit changed)
   (here, was) = (@camp, copy @settled)
-  if changed != was { @saved.change(it => it.replace(here, was, changed)) }
+  if changed != was { @saved.change(it => it.keep(here, was, changed)) }
 }

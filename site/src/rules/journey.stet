@@ -54,7 +54,7 @@ spec fn moves(from: Camp, to: Camp) -> Int {
 }
 
 // Keeps a tent that was made from `was`. If another tab has changed it since, that work stands.
-pub fn Journey.replace(edit self, camp: Camp, was: Layout, layout: Layout) {
+pub fn Journey.keep(edit self, camp: Camp, was: Layout, layout: Layout) {
   claim if old @layout(camp) != was {
     self == old self
   } else if layout.fits(camp.kit().covers.size) {
@@ -64,31 +64,23 @@ pub fn Journey.replace(edit self, camp: Camp, was: Layout, layout: Layout) {
   claim @fewest_covers(camp) == old @fewest_covers(camp)
   claim differ_only_at(camp, old self, self)
 
-  @keep(camp, layout)
-}
-
-fn Journey.keep(edit self, camp: Camp, layout: Layout) {
-  claim if layout.fits(camp.kit().covers.size) { @layout(camp) == layout }
-  claim @fewest_covers(camp) == old @fewest_covers(camp)
-  claim differ_only_at(camp, old self, self)
-
+  if @layout(camp) != was { return }
   @put(Pitch { camp, layers: layout.layers, fewest_covers: @fewest_covers(camp) })
 }
 
-pub fn Journey.keep_dry(edit self, camp: Camp, layout: Layout) {
+pub fn Journey.record_win(edit self, camp: Camp, covers_used: Int) {
   claim @layout(camp) == old @layout(camp)
   claim @fewest_covers(camp) == match old @fewest_covers(camp) {
-    some(best) if best <= layout.layers.size => some(best)
-    else => some(layout.layers.size)
+    some(best) if best <= covers_used => some(best)
+    else => some(covers_used)
   }
 
   claim differ_only_at(camp, old self, self)
 
-  used = layout.layers.size
   @put(Pitch {
     camp,
-    layers: layout.layers,
-    fewest_covers: min(used, @fewest_covers(camp) else used),
+    layers: @layout(camp).layers,
+    fewest_covers: min(covers_used, @fewest_covers(camp) else covers_used),
   })
 }
 
@@ -104,15 +96,15 @@ fn Journey.put(edit self, pitch: Pitch) {
 }
 
 test "a camp keeps its best result, whatever is done to it or to another" {
-  answer = Camp.river.kit().answer
-  var journey = Journey {}, wasteful = copy answer
-  wasteful.lay(7, answer.layers[0].pose)
-  journey.keep_dry(:river, wasteful)
+  kit = Camp.river.kit()
+  var journey = Journey {}
+  journey.keep(:river, kit.start, kit.answer)
+  journey.record_win(:river, 8)
   expect journey.fewest_covers(:river) == 8
-  journey.keep_dry(:river, answer)
-  journey.keep_dry(:river, wasteful)
-  journey.keep(:river, Layout())
-  journey.keep(:rut, Layout())
+  journey.record_win(:river, 7)
+  journey.record_win(:river, 8)
+  journey.keep(:river, kit.answer, Layout())
+  journey.keep(:rut, Camp.rut.kit().start, Layout())
   expect journey.fewest_covers(:river) == 7 and journey.fewest_covers(:rut) is none
   expect journey.layout(:river) == Layout() and journey.layout(:calving) == Camp.calving.kit().start
 }
@@ -120,9 +112,9 @@ test "a camp keeps its best result, whatever is done to it or to another" {
 test "the next stop skips dry camps, and comes round to those that were passed over" {
   var journey = Journey { camp: :first_snow }
   expect journey.next_stop() == :polar_night
-  for camp in [Camp.calving, :first_snow, :polar_night] { journey.keep_dry(camp, Layout()) }
+  for camp in [Camp.calving, :first_snow, :polar_night] { journey.record_win(camp, 5) }
   expect journey.next_stop() == :hurried
-  for camp in Camp.all { journey.keep_dry(camp, Layout()) }
+  for camp in Camp.all { journey.record_win(camp, 5) }
   expect journey.next_stop() is none
 }
 
@@ -137,6 +129,6 @@ test "of two tents that were saved by hand for one camp, neither outlasts the ne
   }
 
   expect journey.layout(:rut).layers == laid[..1]
-  journey.keep(:rut, Layout.of(laid[..3]))
+  journey.keep(:rut, Layout.of(laid[..1]), Layout.of(laid[..3]))
   expect journey.pitches == [Pitch { camp: :rut, layers: laid[..3] }]
 }
