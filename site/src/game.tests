@@ -83,6 +83,15 @@ test "undo doesn't take back what was done in another tab" {
   expect sledge(tab) == [] and tab.is_disabled("Undo")
 }
 
+test "a shower that was left running in another tab doesn't take away undo" {
+  forgotten = open_camp("Calving Ground")
+  shower(forgotten)
+  forgotten.hide()
+  tab = open_tab("/")
+  lap_rightly(tab)
+  expect tab.is_enabled("Undo") and playing.chosen(tab) == "Fawn hide turned 0°"
+}
+
 // Another tab saves the first camp's tent, and this one is frozen or too busy to hear of it.
 fn save_unheard(tab: BrowserTab) {
   pitch = Pitch { camp: :calving, layers: Camp.calving.kit().answer.layers[2..4] }
