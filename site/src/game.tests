@@ -92,6 +92,26 @@ test "a shower that was left running in another tab doesn't take away undo" {
   expect tab.is_enabled("Undo") and playing.chosen(tab) == "Fawn hide turned 0°"
 }
 
+test "whatever a tab was doing, it saves nothing of its own when it hears from another" {
+  set_time_limit(120s)
+  tab = open_camp("Calving Ground")
+  tab.click("Hint")
+  press_at(tab, -82.0, 98.0)
+  if each(true, false) { tab.pointer_up() }
+  tab.press("r")
+  wait(each(500ms, 2.6s))
+
+  // Each of these has a dry tent that hasn't been won.
+  for camp in [Camp.calving, :river] {
+    news =
+      json.encode(Journey { camp, pitches: [Pitch { camp, layers: camp.kit().answer.layers }] })
+    tab.store(:local, "herders-tent", news)
+    wait(2.6s)
+    expect tab.texts(css("#camp")) == [camp.title] and coverage(tab) == "100% covered"
+    expect tab.stored(:local, "herders-tent") == news
+  }
+}
+
 // Another tab saves the first camp's tent, and this one is frozen or too busy to hear of it.
 fn save_unheard(tab: BrowserTab) {
   pitch = Pitch { camp: :calving, layers: Camp.calving.kit().answer.layers[2..4] }
