@@ -19,7 +19,9 @@ Chromium.
   red where it gets inside. It rains until you stop it, and the leaks change as you work.
 
 Drag the standing tent to walk round it. Hint leads to one known answer, a move at a time. Each
-camp's tent is saved in the browser, and Undo lasts until you leave the camp.
+camp's tent is saved in the browser, and Undo lasts until you leave the camp or reload. Every tab
+shows the same journey, and a change in one ends the others' Undo and their showers. A move that's
+made in a tab that has fallen behind is dropped, and the newer tent is shown.
 
 ## The rules
 

@@ -9,7 +9,7 @@ import ./rules/hint { Hint }
 import ./rules/journey { Journey }
 import ./rules/layout { Layout }
 
-live saved = storage.slot("herders-tent", Journey {}, on.outside_change: forget_work_in_hand())
+live saved = storage.slot("herders-tent", Journey {}, on.outside_change: begin_sitting())
 pub live journey = @saved.value
 pub live camp = @journey.camp
 pub live kit = @camp.kit()
@@ -18,6 +18,9 @@ pub live kit = @camp.kit()
 pub live settled = @journey.layout(@camp)
 pub var held: Hand? = none
 pub live layout = if @held is some(held) { held.let_go(@settled) } else { @settled }
+
+// This goes up when the herders move camp, or when another tab changes the journey.
+pub var sitting = 0
 
 pub var history = History<Layout>.new()
 var chosen_cover: Int? = none
@@ -31,12 +34,13 @@ pub live percent_covered = coverage.percent_covered(@runs)
 
 pub fn go_to(next: Camp) {
   if next == @camp { return }
-  forget_work_in_hand()
+  begin_sitting()
   @saved.change(it => it.camp = next)
 }
 
 // Undo mustn't reach into another camp, or take back what was done in another tab.
-fn forget_work_in_hand() {
+fn begin_sitting() {
+  @sitting += 1
   @held = none
   @chosen_cover = none
   @history.clear()

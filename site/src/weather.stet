@@ -1,16 +1,16 @@
 // The test shower. It goes on until it's stopped, and what it finds is worked out from the tent as
 // it is now, so a leak can be mended in the rain and a report is never out of date.
 import ./game
-import ./rules/camp { Camp }
 import ./rules/cone { step_count }
 import ./rules/shower { Shower }
 import ./rules/trails
 
 const seconds_to_the_ground = 2.0
 
-// A shower belongs to one camp, so the next camp's tent isn't in it even for an instant.
-var raining_at: Camp? = none
-pub live is_raining = @raining_at == game.camp
+// A shower belongs to one sitting, so neither the next camp's tent nor another tab's is in it even
+// for an instant.
+var raining_in: Int? = none
+pub live is_raining = @raining_in == game.sitting
 pub var seconds = 0.0
 
 // How many steps down the slope the first drips have got.
@@ -27,7 +27,7 @@ pub live is_won = @has_reached_ground and game.held is none and @shower.is_dry()
 
 pub fn start_or_stop() {
   @seconds = 0.0
-  @raining_at = if @is_raining { none } else { game.camp }
+  @raining_in = if @is_raining { none } else { game.sitting }
 }
 
 task fall {
@@ -47,10 +47,4 @@ task record_win {
   restart on game.settled
 
   game.record_dry_tent()
-}
-
-task clear_up_at_a_new_camp {
-  restart on game.camp
-
-  @raining_at = none
 }
