@@ -59,3 +59,22 @@ test "the hints mend any changes to an answer" (camp: Camp, changes: List<(u8, P
 
   expect ends_dry(kit, layout)
 }
+
+test "a patch that fits its line isn't pointed at for being the other way round" {
+  kit = Camp.rut.kit()
+  bark = kit.answer.layers[3]
+  var layout = Layout.of(kit.answer.layers[..4])
+  layout.lay(bark.cover, bark.pose.turned(180))
+  expect next(kit, layout) == :place(kit.answer.layers[4])
+}
+
+test "a cover that's out by a hair isn't pointed at while others let the rain in" {
+  kit = Camp.rut.kit()
+  var layout = copy kit.answer
+  for (layer, round, down) in [(0, 1, 0), (2, 0, 16), (4, 0, -14)] {
+    laid = kit.answer.layers[layer]
+    layout.lay(laid.cover, laid.pose.shifted(round, down))
+  }
+
+  expect next(kit, layout) == :place(kit.answer.layers[2])
+}
