@@ -1,5 +1,6 @@
 import random
 import ./camp { Camp }
+import ./cone
 import ./shower { Shower }
 
 fn ends_dry(kit: Kit, take start: Layout) -> Bool {
@@ -77,4 +78,46 @@ test "a cover that's out by a hair isn't pointed at while others let the rain in
   }
 
   expect next(kit, layout) == :place(kit.answer.layers[2])
+}
+
+// The ways in which a hand can leave a cover when it's aiming for the green line.
+table Slip  | round: Int | down: Int | turn: Int {
+  hair      | 1          | -1        | 0
+  high      | 0          | -17       | 0
+  low       | 0          | 17        | 0
+  aside     | 20         | 0         | 0
+  askew     | 0          | 0         | 4
+  other_way | 0          | 0         | 180
+}
+
+fn Slip.from(self, pose: Pose) -> Pose { pose.shifted(@round, @down).turned(@turn) }
+
+// Goes by what a player sees: the green line passes within a few pixels of every corner.
+fn is_on_line(shape: Shape, pose: Pose, wanted: Pose) -> Bool {
+  shape.rings.all(ring => ring.all(corner => {
+    at = footprint.grip_at(wanted, footprint.unrolled(pose, corner))
+    inside = [0.0, 1.0, 2.0, 3.0, 4.0, 5.0, 6.0, 7.0].count(way => {
+      shape.contains(at + cone.heading(450.0 * way) * 8.0)
+    })
+
+    0 < inside < 8
+  }))
+}
+
+test "hints that are followed by hand never stick on a cover that's on its line" (
+  camp: Camp,
+  slips: [Slip; 9],
+) {
+  set_time_limit(120s)
+  kit = camp.kit()
+  var layout = copy kit.answer
+  for layer, laid in kit.answer.layers { layout.lay(laid.cover, slips[layer].from(laid.pose)) }
+  for _ in kit.answer.layers {
+    :place(laid) = next(kit, layout) else break
+    pose = layout.pose_of(laid.cover) else never
+    expect not is_on_line(kit.covers[laid.cover].shape, pose, laid.pose)
+    layout.lay(laid.cover, Slip.hair.from(laid.pose))
+  }
+
+  expect next(kit, layout) == :none_needed
 }
