@@ -3,7 +3,6 @@
 import ./camp { Kit }
 import ./footprint
 import ./layout { Laid, Layout, Pose }
-import ./shape { Shape }
 import ./tent
 
 // `cover` and `under` are covers.
@@ -33,7 +32,7 @@ fn find(kit: Kit, layout: Layout) -> Hint? {
     }
   }
 
-  far_out(kit, layout) else misordered(kit.answer, layout) else slightly_out(kit, layout)
+  far_out(kit, layout) else misordered(kit.answer, layout) else furthest_out(kit, layout)
 }
 
 // The hint names something that the answer has and the layout hasn't.
@@ -62,23 +61,28 @@ pub fn Hint.follow(self, edit layout: Layout) {
 fn far_out(kit: Kit, layout: Layout) -> Hint? {
   Hint.place(try kit.answer.layers.first_where(wanted => {
     pose = layout.pose_of(wanted.cover) else return true
-    pose != wanted.pose and is_far(kit.covers[wanted.cover].shape, pose, wanted.pose)
+    pose != wanted.pose and distance_from_line(kit, wanted, pose) > near_enough
   }))
 }
 
-fn is_far(shape: Shape, pose: Pose, wanted: Pose) -> Bool {
-  shape.rings[0].any(corner => {
-    (at, goal) = (footprint.unrolled(pose, corner), footprint.unrolled(wanted, corner))
+// No hand is exact, so she points at the worst of the covers that aren't quite right.
+fn furthest_out(kit: Kit, layout: Layout) -> Hint? {
+  proved require every laid in kit.answer.layers { layout.has(laid.cover) }
 
-    // A point and its opposite are the same place on the tent.
-    min((at - goal).length(), (at + goal).length()) > near_enough
-  })
+  inexact = kit.answer.layers.filter(wanted => layout.pose_of(wanted.cover) != wanted.pose)
+  Hint.place(try inexact.max_by(wanted => {
+    distance_from_line(kit, wanted, layout.pose_of(wanted.cover) else never)
+  }))
 }
 
-fn slightly_out(kit: Kit, layout: Layout) -> Hint? {
-  Hint.place(
-    try kit.answer.layers.first_where(wanted => layout.pose_of(wanted.cover) != wanted.pose)
-  )
+// How far a cover strays from the line that's drawn for it. An oblong fits either way round.
+fn distance_from_line(kit: Kit, wanted: Laid, pose: Pose) -> F64 {
+  shape = kit.covers[wanted.cover].shape
+  line = shape.map(corner => footprint.unrolled(wanted.pose, corner))
+  cover = shape.map(corner => footprint.unrolled(pose, corner))
+
+  // A point and its opposite are the same place on the tent.
+  min(cover.distance_from(line), cover.map(corner => -corner).distance_from(line))
 }
 
 // Finds the innermost layer at which the order differs from the answer's, leaving out spare covers.

@@ -1,6 +1,7 @@
 import random
 import ./camp { Camp }
 import ./cone
+import ./shape { Shape }
 import ./shower { Shower }
 
 fn ends_dry(kit: Kit, take start: Layout) -> Bool {
@@ -41,10 +42,12 @@ test "covers that are nearly right are put right at last, with a spare one among
     layout.lay(laid.cover, laid.pose.shifted(0, if layer < 6 { 17 } else { -17 }))
   }
 
+  worst = kit.answer.layers[3]
+  layout.lay(worst.cover, worst.pose.shifted(2, 17))
   layout.lay(9, Pose { bearing: 1365, depth: 400, turn: 0 })
   layout.restack(9, each(0..10))
   expect far_out(kit, layout) is none
-  expect next(kit, layout) == :place(kit.answer.layers[0])
+  expect next(kit, layout) == :place(worst)
   expect ends_dry(kit, layout)
 }
 

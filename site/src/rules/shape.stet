@@ -50,6 +50,29 @@ pub fn Shape.contains(self, point: Point) -> Bool {
   @map(corner => corner - point).crossings(vec2(1.0, 0.0)).count(at => at > 0.0) % 2 == 1
 }
 
+// The furthest that any of its corners is from the other shape's edges.
+pub fn Shape.distance_from(self, other: Shape) -> F64 {
+  var furthest = 0.0
+  for ring in @rings {
+    for corner in ring { furthest = max(furthest, other.distance_to_edge(corner)) }
+  }
+
+  furthest
+}
+
+fn Shape.distance_to_edge(self, point: Point) -> F64 {
+  var nearest = F64.max_value()
+  for ring in @rings {
+    for at, from in ring {
+      side = ring[(at + 1) % ring.size] - from
+      share = ((point - from).dot(side) / side.length_squared()).clamp(0.0, 1.0)
+      nearest = min(nearest, (from + side * share - point).length())
+    }
+  }
+
+  nearest
+}
+
 // The top left and bottom right corners of a box round the shape and its middle.
 pub fn Shape.bounds(self) -> (Point, Point) {
   var low = vec2(0.0, 0.0), high = vec2(0.0, 0.0)
@@ -61,4 +84,10 @@ pub fn Shape.bounds(self) -> (Point, Point) {
   }
 
   (low, high)
+}
+
+test "a shape is as far from another as its furthest corner is from an edge" {
+  (oblong, square) = (Shape.rectangle(100.0, 40.0), Shape.rectangle(40.0, 40.0))
+  expect oblong.distance_from(square) == 30.0 and square.distance_from(oblong) < 0.001
+  expect square.map(corner => corner + vec2(3.0, 4.0)).distance_from(square) == 5.0
 }
