@@ -95,3 +95,23 @@ test "a turned cover is drawn just where it can be picked up" {
   drag(tab, (-140.0, 117.0), (-140.0, 117.0))
   expect playing.chosen(tab) == "Ochre canvas turned 90°"
 }
+
+test "a cover that's turned during a drag doesn't jump when the drag goes on" {
+  tab = open_camp("River Crossing")
+  tab.click("Lay White bark")
+  playing.press_at(tab, 30.0, 370.0)
+  point_at(tab, 40.0, 370.0)
+  for _ in 0..6 { tab.press("e") }
+  before = coverage(tab)
+  point_at(tab, 42.0, 370.0)
+  expect coverage(tab) == before
+}
+
+test "a knob that's taken by its rim doesn't jump to the pointer" {
+  tab = open_camp("Calving Ground")
+  tab.click("Lay Ochre canvas")
+
+  // This goes straight out from the cover's middle, which is at (0, 230).
+  drag(tab, (11.0, 180.0), (22.0, 130.0))
+  expect playing.chosen(tab) == "Ochre canvas turned 0°"
+}
