@@ -81,7 +81,7 @@ pub fn bring_from_sledge(cover: Int) {
 // Turns the chosen cover, even in the middle of a drag.
 pub fn turn(degrees: Int) {
   if edit @held is some(hand) {
-    hand.pose = hand.pose.turned(degrees)
+    hand.turn(degrees)
   } else if copy @chosen is some(laid) {
     change(it => it.lay(laid.cover, laid.pose.turned(degrees)))
   }

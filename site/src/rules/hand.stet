@@ -10,9 +10,15 @@ const letting_go_depth = hem_depth + 48.0
 const knob_distance = 50.0
 
 // `grip` is the point of the cover that follows the pointer.
-pub type Hold = sliding(grip: Point) | turning
+type Hold = sliding(grip: Point) | turning
 
-pub data Hand { cover: Int, pose: Pose, hold: Hold, is_over_tent: Bool = true }
+// The pose and the hold have to agree, so only this file changes them.
+pub type Hand {
+  pub readonly cover: Int,
+  pub readonly pose: Pose,
+  hold: Hold,
+  pub readonly is_over_tent: Bool = true,
+}
 
 // The chosen cover has a handle at its middle, so that it can be moved even if it's buried, and a
 // knob to turn it by.
@@ -71,6 +77,14 @@ pub fn Hand.follow(edit self, point: Point) {
       @pose = @pose.turned(degrees.round().to_int_clamped(-180, 180))
     }
   }
+}
+
+// Turns the cover about its middle.
+pub fn Hand.turn(edit self, degrees: Int) {
+  claim @cover == old @cover and @is_over_tent == old @is_over_tent
+  claim @pose == (old @pose).turned(degrees)
+
+  @pose = @pose.turned(degrees)
 }
 
 // How the tent would be if the cover were let go now.

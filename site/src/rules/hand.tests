@@ -1,4 +1,5 @@
-import ./layout { Laid }
+import ./cone { Spot }
+import ./layout { Laid, Turn }
 
 const front = Pose { bearing: 900, depth: 200, turn: 0 }
 const shapes = [Shape.rectangle(60.0, 60.0), Shape.rectangle(200.0, 500.0)]
@@ -31,4 +32,33 @@ test "a cover that's dragged off and back on again keeps its layer" {
   expect not hand.let_go(buried()).has(0)
   hand.follow(vec2(0.0, 300.0))
   expect hand.let_go(buried()).layers[0] == Laid { cover: 0, pose: Pose { ..front, depth: 300 } }
+}
+
+type Gesture = move_to(Spot) | turn_by(Turn)
+
+fn point_of(spot: Spot) -> Point {
+  cone.unrolled(F64(cone.run_bearing(spot.run)), cone.step_depth(spot.step))
+}
+
+test "however a cover is held and turned, it stays still while the pointer does" (
+  pose: Pose,
+  pressed: Spot,
+  gestures: List<Gesture>,
+) {
+  // Every point is within reach, of the knob or of the middle.
+  var at = point_of(pressed)
+  var hand = Hand.on_handle(Layout.of([Laid { cover: 0, pose }]), 0, at, 900.0) else never
+  for gesture in [Gesture.turn_by(0)] + gestures {
+    match gesture {
+      :move_to(spot) => {
+        at = point_of(spot)
+        hand.follow(at)
+      }
+      :turn_by(degrees) => hand.turn(degrees)
+    }
+
+    before = copy hand.pose
+    hand.follow(at)
+    expect hand.pose == before
+  }
 }
