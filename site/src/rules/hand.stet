@@ -9,8 +9,9 @@ import ./shape { Shape }
 const letting_go_depth = hem_depth + 48.0
 const knob_distance = 50.0
 
-// `grip` is the point of the cover that follows the pointer.
-type Hold = sliding(grip: Point) | turning
+// `grip` is the point of the cover that follows the pointer, and `lead` is how many degrees the
+// knob keeps ahead of it.
+type Hold = sliding(grip: Point) | turning(lead: Int)
 
 // The pose and the hold have to agree, so only this file changes them.
 pub type Hand {
@@ -24,6 +25,12 @@ pub type Hand {
 // knob to turn it by.
 pub fn middle(pose: Pose) -> Point { footprint.unrolled(pose, vec2(0.0, 0.0)) }
 pub fn knob(pose: Pose) -> Point { footprint.unrolled(pose, vec2(0.0, -knob_distance)) }
+
+// The turn at which a cover's knob would point at this point.
+fn turn_toward(pose: Pose, point: Point) -> Int {
+  (from, to) = (knob(Pose { ..pose, turn: 0 }) - middle(pose), point - middle(pose))
+  from.cross(to).atan2(from.dot(to)).to_degrees().round().to_int_clamped(-180, 180)
+}
 
 // Where a cover goes when it first comes off the sledge.
 pub fn first_pose(askew: Int) -> Pose { Pose { bearing: 900, depth: 230, turn: 0 }.turned(askew) }
@@ -39,7 +46,10 @@ pub fn Hand.on_handle(layout: Layout, cover: Int, point: Point, reach: F64) -> H
   pose = try layout.pose_of(cover)
   (to_knob, to_middle) = ((point - knob(pose)).length(), (point - middle(pose)).length())
   if min(to_knob, to_middle) > reach { return none }
-  if to_knob < to_middle { return Hand { cover, pose, hold: :turning } }
+  if to_knob < to_middle {
+    return Hand { cover, pose, hold: :turning(pose.turn - turn_toward(pose, point)) }
+  }
+
   Hand { cover, pose, hold: :sliding(footprint.grip_at(pose, point)) }
 }
 
@@ -62,7 +72,7 @@ pub fn Hand.follow(edit self, point: Point) {
   // Sliding a cover doesn't turn it, and turning one doesn't slide it.
   claim match old @hold {
     :sliding(_) => @pose.turn == old @pose.turn
-    :turning =>
+    :turning(_) =>
       @pose == Pose { ..old @pose, turn: @pose.turn } and @is_over_tent == old @is_over_tent
   }
 
@@ -71,20 +81,20 @@ pub fn Hand.follow(edit self, point: Point) {
       @pose = footprint.dragged(@pose, grip, point)
       @is_over_tent = point.length() <= letting_go_depth
     }
-    :turning => {
-      (from, to) = (knob(@pose) - middle(@pose), point - middle(@pose))
-      degrees = from.cross(to).atan2(from.dot(to)).to_degrees()
-      @pose = @pose.turned(degrees.round().to_int_clamped(-180, 180))
-    }
+    :turning(lead) => @pose = @pose.turned(turn_toward(@pose, point) + lead - @pose.turn)
   }
 }
 
-// Turns the cover about its middle.
+// Turns the cover about its middle, and holds it by whatever is then under the pointer.
 pub fn Hand.turn(edit self, degrees: Int) {
   claim @cover == old @cover and @is_over_tent == old @is_over_tent
   claim @pose == (old @pose).turned(degrees)
 
   @pose = @pose.turned(degrees)
+  @hold = match @hold {
+    :sliding(grip) => :sliding(footprint.rotated(grip, -F64(degrees)))
+    :turning(lead) => :turning(lead + degrees)
+  }
 }
 
 // How the tent would be if the cover were let go now.
