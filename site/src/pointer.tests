@@ -115,3 +115,10 @@ test "a knob that's taken by its rim doesn't jump to the pointer" {
   drag(tab, (11.0, 180.0), (22.0, 130.0))
   expect playing.chosen(tab) == "Ochre canvas turned 0°"
 }
+
+test "a wheel that moves a few pixels at a time turns a cover too" {
+  tab = open_camp("Calving Ground")
+  playing.press_at(tab, -82.0, 98.0)
+  for _ in 0..6 { tab.scroll_by(css("#board"), 0.0, 4.0) }
+  expect playing.chosen(tab) == "Red blanket turned 2°"
+}
