@@ -122,3 +122,14 @@ test "a wheel that moves a few pixels at a time turns a cover too" {
   for _ in 0..6 { tab.scroll_by(css("#board"), 0.0, 4.0) }
   expect playing.chosen(tab) == "Red blanket turned 2°"
 }
+
+test "the wheel turns a cover by how far it goes, in however many moves" {
+  set_time_limit(120s)
+  tab = open_camp("Calving Ground")
+  playing.press_at(tab, -82.0, 98.0)
+  moves = each(3, 5, 20)
+  for (pixels, turn) in [(96.0, 8), (-60.0, 3)] {
+    for _ in 0..moves { tab.scroll_by(css("#board"), 0.0, pixels / F64(moves)) }
+    expect playing.chosen(tab) == "Red blanket turned {turn}°"
+  }
+}

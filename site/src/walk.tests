@@ -1,4 +1,4 @@
-import test_tabs { BrowserTab, css, wait }
+import test_tabs { BrowserTab, TestColor, css, wait }
 import ./playing { Look, lay, look_of, open_camp }
 
 with test_tabs
@@ -34,6 +34,30 @@ test "dragging the standing tent turns it" {
   tab.pointer_up()
   tab.point_at(css("#tent"), 100.0, 100.0)
   expect facing_me(tab, 0.8) == :olive
+}
+
+// A line of colors across the standing tent, which changes with every step round it.
+fn view_of_tent(tab: BrowserTab) -> List<TestColor> {
+  wait(1s)
+  List.filled_by(8, at => tab.color_at(css("#tent"), 100.0 + 15.0 * F64(at), 200.0))
+}
+
+fn view_after_drag(pixels: F64, moves: Int) -> List<TestColor> {
+  tab = open_camp("Calving Ground")
+  tab.point_at(css("#tent"), 100.0, 100.0)
+  tab.pointer_down()
+  for move in 1..=moves {
+    tab.point_at(css("#tent"), 100.0 + pixels * F64(move) / F64(moves), 100.0)
+  }
+
+  tab.pointer_up()
+  view_of_tent(tab)
+}
+
+test "a drag turns the standing tent by how far it goes, in however many moves" {
+  set_time_limit(120s)
+  at_once = view_after_drag(12.0, 1)
+  expect view_after_drag(12.0, 24) == at_once and view_after_drag(6.0, 1) != at_once
 }
 
 test "the sky is light at calving time, and dark in the polar night" {
