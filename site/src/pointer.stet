@@ -12,6 +12,9 @@ const slack = 4.0
 var dragging_id = 0
 var pressed_at = vec2(0.0, 0.0)
 
+// The part of a degree that the wheel has turned, and the cover hasn't yet.
+var wheel_left_over = 0.0
+
 // Where the pointer is in the window, if the latest press has become a drag.
 pub var dragged_to: Point? = none
 
@@ -48,6 +51,7 @@ fn begin(hand: Hand, event: PointerEvent) {
   @dragging_id = event.id
   @pressed_at = vec2(event.client_x, event.client_y)
   @dragged_to = none
+  @wheel_left_over = 0.0
   game.take_hold(hand)
 }
 
@@ -66,7 +70,9 @@ pub fn move(event: PointerEvent) {
 pub fn wheel(event: PointerEvent) {
   if game.held is none { return }
   event.prevent_default()
-  game.turn((event.dy / 12.0).round().to_int_clamped(-15, 15))
+  degrees = @wheel_left_over + event.dy / 12.0
+  @wheel_left_over = degrees - degrees.round()
+  game.turn(degrees.round().to_int_clamped(-15, 15))
 }
 
 pub fn release(event: PointerEvent) {

@@ -4,9 +4,9 @@ import ./rules/cone { Bearing, full_circle }
 
 pub var facing: Bearing = 900
 
-pub fn step_round(tenths: Int) {
+pub fn face(bearing: Bearing) {
   walk_to.stop()
-  @facing = cone.wrap(@facing + tenths)
+  @facing = bearing
 }
 
 pub action walk_to(bearing: Bearing) {

@@ -6,15 +6,18 @@ import ../paint/sheet
 import ../paint/sky
 import ../paint/standing_tent { height, peak, width }
 import ../paint/surface { Pen }
-import ../rules/cone
+import ../rules/cone { Bearing }
 import ../walk
 import ../weather
 import ./picture
 
+// Where a drag began, and which side of the tent showed then.
+data Press { x: F64, facing: Bearing }
+
 // The standing tent, which the player can walk round by dragging it.
 pub view Tent() {
   live canvas = picture.fitted(width, height, peak)
-  var dragged_from: F64? = none
+  var press: Press? = none
 
   task paint {
     restart on @canvas.pixels_across,
@@ -29,10 +32,16 @@ pub view Tent() {
     if @canvas.wiped() is some(pen) { draw(pen) }
   }
 
+  fn begin_drag(event: PointerEvent) {
+    if event.button != 0 { return }
+    walk.walk_to.stop()
+    @press = Press { x: event.x, facing: walk.facing }
+  }
+
   fn drag(event: PointerEvent) {
-    from = @dragged_from else return
-    walk.step_round(((from - event.x) * 900.0 / event.width).round().to_int_clamped(-900, 900))
-    @dragged_from = event.x
+    from = @press else return
+    tenths = (from.x - event.x) * 900.0 / event.width
+    walk.face(cone.wrap(from.facing + tenths.round().to_int_clamped(-90_000, 90_000)))
   }
 
   <div class="scene">
@@ -43,10 +52,10 @@ pub view Tent() {
       role="img"
       aria-label="The standing tent"
       on.mount={@canvas.watch(element)}
-      on.pointerdown={if event.button == 0 { @dragged_from = event.x }}
+      on.pointerdown={begin_drag(event)}
       on.pointermove={drag(event)}
-      on.pointerup={@dragged_from = none}
-      on.pointercancel={@dragged_from = none}
+      on.pointerup={@press = none}
+      on.pointercancel={@press = none}
     ></canvas>
     <button
       class="icon"
