@@ -60,6 +60,29 @@ test "a drag turns the standing tent by how far it goes, in however many moves" 
   expect view_after_drag(12.0, 24) == at_once and view_after_drag(6.0, 1) != at_once
 }
 
+fn touch_tent() -> BrowserTab {
+  tab = test_tabs.open_blank_tab()
+  tab.add_touch_screen()
+  tab.visit("/")
+  tab.set_frame_rate(4)
+  tab.finger_down(css("#tent"), 20.0, 100.0)
+  tab.finger_move(css("#tent"), 60.0, 100.0)
+  tab
+}
+
+test "a second finger doesn't spin the standing tent" {
+  set_time_limit(120s)
+  alone = touch_tent()
+  alone.finger_move(css("#tent"), 90.0, 100.0)
+  expected = view_of_tent(alone)
+  alone.finger_up()
+
+  tab = touch_tent()
+  tab.finger_down(css("#tent"), 280.0, 100.0, finger: 2)
+  tab.finger_move(css("#tent"), 90.0, 100.0)
+  expect view_of_tent(tab) == expected
+}
+
 test "the sky is light at calving time, and dark in the polar night" {
   tab = open_camp("Calving Ground")
   expect tab.color_at(css("#tent"), 20.0, 4.0).b > 150
