@@ -70,7 +70,7 @@ fn touch_tent() -> BrowserTab {
   tab
 }
 
-test "a second finger doesn't spin the standing tent" {
+test "a second finger doesn't spin or stop the standing tent, whether it rests, moves or lifts" {
   set_time_limit(120s)
   alone = touch_tent()
   alone.finger_move(css("#tent"), 90.0, 100.0)
@@ -79,6 +79,8 @@ test "a second finger doesn't spin the standing tent" {
 
   tab = touch_tent()
   tab.finger_down(css("#tent"), 280.0, 100.0, finger: 2)
+  if each(false, true) { tab.finger_move(css("#tent"), 200.0, 100.0, finger: 2) }
+  if each(false, true) { tab.finger_up(finger: 2) }
   tab.finger_move(css("#tent"), 90.0, 100.0)
   expect view_of_tent(tab) == expected
 }
