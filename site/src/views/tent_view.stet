@@ -11,8 +11,8 @@ import ../walk
 import ../weather
 import ./picture
 
-// Where a drag began, and which side of the tent showed then.
-data Press { x: F64, facing: Bearing }
+// Which pointer began a drag and where, and which side of the tent showed then.
+data Press { id: Int, x: F64, facing: Bearing }
 
 // The standing tent, which the player can walk round by dragging it.
 pub view Tent() {
@@ -33,15 +33,20 @@ pub view Tent() {
   }
 
   fn begin_drag(event: PointerEvent) {
-    if event.button != 0 { return }
+    if event.button != 0 or @press is not none { return }
     walk.walk_to.stop()
-    @press = Press { x: event.x, facing: walk.facing }
+    @press = Press { id: event.id, x: event.x, facing: walk.facing }
   }
 
   fn drag(event: PointerEvent) {
     from = @press else return
+    if event.id != from.id { return }
     tenths = (from.x - event.x) * 900.0 / event.width
     walk.face(cone.wrap(from.facing + tenths.round().to_int_clamped(-90_000, 90_000)))
+  }
+
+  fn end_drag(event: PointerEvent) {
+    if @press?.id == event.id { @press = none }
   }
 
   <div class="scene">
@@ -54,8 +59,8 @@ pub view Tent() {
       on.mount={@canvas.watch(element)}
       on.pointerdown={begin_drag(event)}
       on.pointermove={drag(event)}
-      on.pointerup={@press = none}
-      on.pointercancel={@press = none}
+      on.pointerup={end_drag(event)}
+      on.pointercancel={end_drag(event)}
     ></canvas>
     <button
       class="icon"
