@@ -96,3 +96,19 @@ test "starting over can be undone, but not from another camp" {
   tab.click("River Crossing")
   expect tab.is_disabled("Undo") and tab.is_disabled("Redo") and layers(tab) == []
 }
+
+test "a key that's held goes on turning a cover, but starts or stops the shower just once" {
+  tab = open_camp("Calving Ground")
+  tab.click("Red blanket")
+  for (key, button) in [("r", "Stop the shower"), ("e", "Stop the shower"), ("r", "Test shower")] {
+    tab.key_down(key)
+    for _ in 0..3 {
+      tab.key_repeat(key)
+      expect tab.is_visible(button)
+    }
+
+    tab.key_up(key)
+  }
+
+  expect chosen(tab) == "Red blanket turned 60°"
+}
