@@ -75,5 +75,8 @@ pub fn press(event: KeyEvent) {
     offered.push(shortcuts.Command { ..Command.take_off.shortcut(), keys: "backspace" })
   }
 
-  if @listener.press(event, offered) is some(command) { run(command) }
+  command = @listener.press(event, offered) else return
+
+  // A key that's held repeats, which would switch the shower on and off.
+  if command != :shower or not event.repeat { run(command) }
 }
