@@ -10,6 +10,16 @@ Chromium.
     stet prove
     stet release        # writes the site to site/dist
 
+## Questions for the owner
+
+1. Should an upper edge on the outside always lose? Today a tent wins if the water that slips under
+   is carried to the ground, so a spare cover can lie anywhere on top.
+2. Should a hairline gap count? A tent can be called dry and 100% covered with a slit that falls
+   between two runs, and one was found that's about 35 pixels long. More runs would only make such
+   slits thinner, and ruling them out would take exact geometry.
+3. Should a leak name every cover that the water slipped under? Today it names the outermost, so
+   taking that one off can leave the same leak under another name.
+
 ## How to play
 
 - **Drag** a cover from the sledge onto the unrolled tent, or click it. Drag it off to put it back.
@@ -64,8 +74,8 @@ to the rules, and how it shows their answers, is only tested.
 - Every spot of a reported leak has the cause that's given. Either no cover is there, or the water
   met the upper edge of the cover that's blamed, and stayed beneath it until the other cover that's
   named ended. Of several covers over that spot, the outermost is blamed.
-- Every wet spot is in just one leak. Each bare patch is one leak, across the join too, and so is
-  each wrongly lapped pair of covers.
+- Every wet spot is in just one leak. Each bare patch is one leak, across the join too. All the
+  spots that are blamed on one pair of covers are one leak.
 - Move every cover round the tent by the same number of runs, and the same leaks are found that much
   further round. The order in which they're listed, and the spot that has the number, may change.
 - Each spot is on just one of the trails that are handed to the pictures, and that trail says truly
@@ -78,11 +88,13 @@ to the rules, and how it shows their answers, is only tested.
 
 - No cover is ever in the layer order twice. Moving one keeps its layer, and restacking or removing
   one leaves the others where they were and in the same order.
-- Taking hold of a cover doesn't shift it, sliding doesn't turn it, and turning doesn't slide it.
-  When it's let go, no other cover moves or changes its order.
-- A tent that's kept in the journey comes back the same, and no other camp's changes. Only a win
-  changes a camp's best result, which never gets worse. Whatever a save says, it can't lay a cover
-  that the camp doesn't have. The next stop is the next camp round the year that hasn't been won.
+- A cover that's taken and let go without a move stays where it was. Sliding doesn't turn it, and
+  turning doesn't slide it. When it's let go, no other cover moves or changes its order.
+- A change is kept only if it was made to the tent that's saved. That tent then comes back the same,
+  and no other camp's changes. A win changes no tent.
+- Only a win changes a camp's best result, which never gets worse. Whatever a save says, it can't
+  lay a cover that the camp doesn't have. The next stop is the next camp round the year that hasn't
+  been won.
 - Grandmother says that no hint is needed exactly when the tent is dry. Otherwise she has one, so
   long as the camp's answer is dry. It names a place or a lap that the answer has and the tent
   hasn't, and following it puts that right.
@@ -90,10 +102,12 @@ to the rules, and how it shows their answers, is only tested.
 ## What's only tested
 
 - Where a shape falls on the tent, and that the rain, the pointer and the pictures agree about it.
-- That a dragged cover follows the pointer.
+- That a dragged cover follows the pointer, and doesn't jump when it's taken or after it's turned.
 - Coverage figures below 100%.
 - That every camp's answer is dry, with room for a slip of the hand, and when it's moved round by
-  part of a run. That the hints get there in the end.
+  part of a run.
+- Which hint is given. That the hints get there in the end, by hand too, and don't point at a cover
+  that's already on its green line.
 - That the journey comes back from its saved text.
 - The page itself: dragging, interrupted drags, keys, undo, saving, two tabs, when a camp is won,
   the report's words and names, the colors at chosen points of both pictures, and fitting a phone.
