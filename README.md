@@ -10,25 +10,17 @@ Chromium.
     stet prove
     stet release        # writes the site to site/dist
 
-## Questions for the owner
-
-1. Should an upper edge on the outside always lose? Today a tent wins if the water that slips under
-   is carried to the ground, so a spare cover can lie anywhere on top.
-2. Should a hairline gap count? A tent can be called dry and 100% covered with a slit that falls
-   between two runs, and one was found that's about 35 pixels long. More runs would only make such
-   slits thinner, and ruling them out would take exact geometry.
-3. Should a leak name every cover that the water slipped under? Today it names the outermost, so
-   taking that one off can leave the same leak under another name.
-
 ## How to play
 
 - **Drag** a cover from the sledge onto the unrolled tent, or click it. Drag it off to put it back.
 - **Turn** it by its knob, with Q and E, or with the wheel while you drag. The arrow keys move it.
-- **Lap** it with Lift over and Tuck under (W and S), or drag its row in the list of layers.
+- **Lap** it with Lift over and Tuck under (W and S), which pass the nearest cover that it overlaps.
+  Drag its row in the list of layers for any other order.
 - **Test shower** (R) sends drips down the slope. Yellow shows where water slips under an edge, and
   red where it gets inside. It rains until you stop it, and the leaks change as you work.
+- **See into a leak** by choosing it in the list, or by its number on the board.
 
-Drag the standing tent to walk round it. Hint leads to one known answer, a move at a time. Each
+Drag the standing tent to walk round it. Hint asks Grandmother, who starts from your tent. Each
 camp's tent is saved in the browser, and Undo lasts until you leave the camp or reload. Every tab
 shows the same journey, and a change in one ends the others' Undo and their showers. A move that's
 made in a tab that has fallen behind is dropped, and the newer tent is shown.
@@ -48,10 +40,38 @@ Where the brief was silent, this is what was decided:
 - The smoke hole stays open, and rain through it doesn't count.
 - A cover is folded back at the smoke hole and the hem, and reaches at most halfway round each way.
 - Rain is traced down 360 runs of 120 steps, which are about three pixels apart on a laptop. A gap
-  that's narrower than that can go unnoticed.
+  that's narrower than that can go unnoticed, so a tent with a long slit between two runs can be dry.
+- Of several covers over a leak, the list blames the outermost, and the side view names the rest.
+- Two covers overlap if they share a step of some run, so what's folded back doesn't count. With no
+  such cover in its direction, Lift over or Tuck under is disabled.
 - A camp is won when a shower finds it dry and no cover is being held. Three camps can be won with
   a cover to spare, and each camp remembers the fewest that you've used. A shower stops when you
   leave the camp, and counts for no other.
+
+### The side view
+
+It's cut from the smoke hole to the hem through a leak's numbered spot. It shows exactly the covers
+on that line, and the same water as the shower. For a wrong lap, it names every cover over the spot,
+outermost first.
+
+It stays with the same pair of covers, or with the bare patch that overlaps the last one most. It
+closes when that leak is gone, when the shower stops, or when you close it, and Undo doesn't open it
+again. A leak that's only gone while a cover is being held comes back with its view.
+
+### Grandmother
+
+If the tent isn't dry, she gives the first of these that applies. The same tent always gets the same
+hint, in under half a second, and "Do it for me" is one step of Undo.
+
+1. A move of one cover to another layer that makes it dry.
+2. If any order of the covers is dry as they lie, a move toward one. She gets there in fewer
+   restacks than there are covers, and never slides, turns, adds or removes one.
+3. The fewest presses of one key on one cover, up to five, that make it dry. The keys are the
+   arrows, Shift+Q and Shift+E.
+4. A place from her own answer, moved round the tent to where it best fits the covers. On an empty
+   tent it isn't moved.
+
+From any tent, following her ends in a dry one and never goes in circles, by hand too.
 
 ## What's proved
 
