@@ -44,6 +44,18 @@ test "the green line is drawn where the cover should go, until the hint is put a
   expect not shows_green_line(tab)
 }
 
+test "a faint likeness of the cover is inside the green line, on both sides of the join" {
+  tab = open_camp("Polar Night")
+  (x, y) = each((-330.0, 60.0), (385.0, 12.0))
+  expect playing.seen_at(tab, x, y) == :bare
+  tab.click("Hint")
+  expect tab.texts(css("#story")) == ["Grandmother points. “Brown hide goes on the green line.”"]
+  likeness = color_at(tab, x, y)
+  expect likeness.r > likeness.b + 10 and playing.seen_at(tab, 0.0, 300.0) == :bare
+  tab.click("Do it for me")
+  expect color_at(tab, x, y).r > likeness.r + 20
+}
+
 // The browser has its own sines and cosines, which the rules' tests don't use.
 test "the hints win every camp in the browser too" {
   set_time_limit(120s)

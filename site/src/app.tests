@@ -28,6 +28,15 @@ test "the page fits a phone and a tablet, with the fullest sledge" {
   }
 }
 
+test "the darkest hide's thumbnail stands out from its panel" {
+  tab = open_camp("Polar Night")
+  thumbnail = css(`[aria-label="Lay Dark hide"] canvas`)
+  middle = tab.bounding_box(thumbnail).width / 2.0
+  expect List
+    .filled_by(32, x => tab.color_at(thumbnail, F64(x), middle))
+    .any(color => { color.a > 200 and color.g > 160 })
+}
+
 test "random clicks and keys break nothing" {
   set_time_limit(120s)
   tab = open_camp("Antler Holes")

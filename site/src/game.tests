@@ -157,15 +157,16 @@ test "the game can be played when the browser's storage is full" {
   expect layers(tab).size == 5
 }
 
-test "a tent that's dry with every cover on is told that one can be spared" {
+test "a tent that's dry with every cover on is told that at least one can be spared" {
   tab = open_camp("River Crossing")
   tab.set_reduced_motion(true)
   tab.click("Hint")
   while tab.is_visible("Do it for me") { tab.click("Do it for me") }
   tab.click("Lay Brown hide")
   tab.click("Test shower")
-  expect tab.texts(css(".welcome p"))
-    == ["The herders put the kettle on. You used 8 of 8 covers. It can be done with one to spare."]
+  expect tab.texts(css(".welcome p")) == [
+    "The herders put the kettle on. You used 8 of 8 covers. It can be done with at least one to spare.",
+  ]
   tab.click("Take off")
   expect tab.texts(css(".welcome p")) == ["The herders put the kettle on. You used 7 of 8 covers."]
   expect tab.is_visible("River Crossing, dry with 7 covers")

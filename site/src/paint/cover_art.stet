@@ -22,6 +22,12 @@ pub fn draw(pen: Pen, cover: Cover) {
   pen.draw_image(art.canvas, art.corner.x, art.corner.y, art.size.x, art.size.y)
 }
 
+// Draws a pale line round a cover, which sets even the darkest one off from a dark panel.
+pub fn draw_rim(pen: Pen, cover: Cover, width: F64) {
+  trace(pen, cover.shape)
+  stroke(pen, "#d9cdb4", width)
+}
+
 // A cover's color, made lighter or darker.
 fn shade(tint: Tint, lighter: Int, opacity: F64 = 1.0) -> Text {
   "hsl({tint.hue} {tint.saturation}% {(tint.lightness + lighter).clamp(4, 98)}% / {opacity})"

@@ -1,29 +1,44 @@
-// The outline and the handles of the cover that the player has chosen.
+// The outline and the handles of the cover that the player has chosen, and Grandmother's green line.
 import browser
 import vectors { vec2 }
 import ../rules/cone { Point, hem_depth }
+import ../rules/cover { Cover }
 import ../rules/hand
 import ../rules/layout { Pose }
 import ../rules/shape { Shape }
+import ./cover_art
 import ./sheet
 import ./surface { Pen, disc, stroke }
 
 const chalk = "#fff8e6"
 const ink = "#1a1410"
 
-// Outlines a cover, even where it's buried or hangs past the hem.
 pub fn draw_outline(pen: Pen, shape: Shape, pose: Pose, color: Str = chalk) {
-  pen.save()
-  pen.begin_path()
-  pen.rect(-2.0 * hem_depth, -sheet.overlap, 4.0 * hem_depth, 2.0 * hem_depth)
-  pen.clip()
-  sheet.in_place(pen, pose, () => {
+  over_everything(pen, pose, () => {
     pen.begin_path()
     for ring in shape.rings { surface.add_ring(pen, ring) }
     stroke(pen, "rgb(0 0 0 / 0.45)", 4.0)
     stroke(pen, color, 2.0, dashes: [7.0, 6.0])
   })
+}
 
+// Shows where a hint would put a cover, with a faint likeness of it inside the line.
+pub fn draw_green_line(pen: Pen, cover: Cover, pose: Pose) {
+  over_everything(pen, pose, () => {
+    pen.global_alpha = 0.5
+    cover_art.draw(pen, cover)
+  })
+
+  draw_outline(pen, cover.shape, pose, color: "#7dff9a")
+}
+
+// Draws in a cover's place, even where it's buried or hangs past the hem.
+fn over_everything(pen: Pen, pose: Pose, draw_cover: fn()) {
+  pen.save()
+  pen.begin_path()
+  pen.rect(-2.0 * hem_depth, -sheet.overlap, 4.0 * hem_depth, 2.0 * hem_depth)
+  pen.clip()
+  sheet.in_place(pen, pose, draw_cover)
   pen.restore()
 }
 

@@ -44,11 +44,11 @@ fn draw(pen: Pen, boldness: F64) {
   covers = game.kit.covers
   sheet.update(covers, game.layout)
   board.draw(pen, boldness)
-  if weather.is_raining { picture.draw_water(pen, :unrolled, boldness) }
   if advice.hint is some(:place(laid)) {
-    handles.draw_outline(pen, covers[laid.cover].shape, laid.pose, color: "#7dff9a")
+    handles.draw_green_line(pen, covers[laid.cover], laid.pose)
   }
 
+  if weather.is_raining { picture.draw_water(pen, :unrolled, boldness) }
   if game.chosen is some(laid) {
     handles.draw_outline(pen, covers[laid.cover].shape, laid.pose)
     handles.draw(pen, laid.pose, boldness)

@@ -44,7 +44,7 @@ view Welcome() {
   <div class="welcome">
     <p>
       "The herders put the kettle on. You used {@used} of {game.kit.covers.size} covers."
-      if @used > game.kit.answer.layers.size { " It can be done with one to spare." }
+      if @used > game.kit.answer.layers.size { " It can be done with at least one to spare." }
     </p>
     if game.journey.next_stop() is some(next) {
       <button class="primary" on.click={game.go_to(next)}>

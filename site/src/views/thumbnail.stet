@@ -25,4 +25,5 @@ fn paint(canvas: HTMLCanvasElement, cover: Cover) {
   pen.image_smoothing_quality = :high
   pen.rotate(F64(cover.askew).to_radians())
   cover_art.draw(pen, cover)
+  cover_art.draw_rim(pen, cover, width / 45.0)
 }
