@@ -36,8 +36,8 @@ fn is_available(command: Command) -> Bool {
     :shower => true
     _ if game.held is not none => false
     :move_left | :move_right | :move_up | :move_down | :take_off => layer is not none
-    :lift => layer is some(at) and at < game.layout.layers.size - 1
-    :tuck => layer is some(at) and at > 0
+    :lift => game.lifted_layer is not none
+    :tuck => game.tucked_layer is not none
     :undo => game.history.can_undo()
     :redo => game.history.can_redo()
     :start_over => game.layout != game.kit.start
@@ -54,8 +54,8 @@ pub fn run(command: Command) {
     :move_right => game.nudge(15, 0)
     :move_up => game.nudge(0, -6)
     :move_down => game.nudge(0, 6)
-    :lift => game.shift_layer(1)
-    :tuck => game.shift_layer(-1)
+    :lift => game.restack_chosen(game.lifted_layer)
+    :tuck => game.restack_chosen(game.tucked_layer)
     :take_off => game.take_off()
     :put_down => if game.held is none { game.choose(none) } else { game.cancel_hold() }
     :shower => weather.start_or_stop()

@@ -19,6 +19,27 @@ test "tucking a cover under another changes which one shows" {
   expect layers(tab) == ["Red blanket", "Olive canvas", "Cream canvas"]
 }
 
+test "a lift or a tuck passes the nearest cover that's overlapped, and those between, in one step" {
+  tab = open_camp("A Hurried Pitch")
+  as_found = layers(tab)
+  tab.click("Cream canvas")
+  expect tab.is_disabled("Tuck under") and tab.is_enabled("Lift over")
+  tab.click("Olive canvas")
+  expect tab.is_disabled("Lift over")
+  tab.press("w")
+  tab.click("Tuck under")
+  expect layers(tab) == [
+    "Brown hide", "Red blanket", "Tawny hide", "Olive canvas", "Ochre canvas", "White hide",
+    "Cream canvas", "Blue blanket",
+  ]
+
+  tab.click("Undo")
+  expect layers(tab) == as_found and tab.is_disabled("Undo")
+  tab.click("Blue blanket")
+  tab.click("Lift over")
+  expect layers(tab)[5..] == ["Blue blanket", "White hide", "Cream canvas"]
+}
+
 test "a row of the list is dragged to another layer" {
   tab = open_camp("Calving Ground")
   tab.point_at("Red blanket", 60.0, 20.0)

@@ -8,6 +8,7 @@ import ./rules/hand { Hand, first_pose }
 import ./rules/hint { Hint }
 import ./rules/journey { Journey }
 import ./rules/layout { Layout }
+import ./rules/overlap
 
 live saved = storage.slot("herders-tent", Journey {}, on.outside_change: begin_sitting())
 pub live journey = @saved.value
@@ -27,10 +28,24 @@ var chosen_cover: Int? = none
 
 // The cover that the tools work on, with its pose. It's always one that's on the tent.
 pub live chosen = @layout.layers.first_where(laid => laid.cover == @chosen_cover)
+live chosen_layer = @layout.layers.find_where(laid => laid.cover == @chosen_cover)
 
 pub live on_sledge = List.filled_by(@kit.covers.size, at => at).filter(at => not @settled.has(at))
 pub live runs = @kit.runs(@layout)
 pub live percent_covered = coverage.percent_covered(@runs)
+
+// The layers that Lift over and Tuck under would take the chosen cover to.
+pub live lifted_layer = if @chosen_layer is some(at) {
+  overlap.next_outside(@runs, at, @layout.layers.size)
+} else {
+  none
+}
+
+pub live tucked_layer = if @chosen_layer is some(at) {
+  overlap.next_inside(@runs, at)
+} else {
+  none
+}
 
 pub fn go_to(next: Camp) {
   if next == @camp { return }
@@ -102,9 +117,8 @@ pub fn restack(cover: Int, layer: Int) {
   change(it => it.restack(cover, layer))
 }
 
-pub fn shift_layer(outward: Int) {
-  cover = @chosen?.cover else return
-  if @settled.layer_of(cover) is some(layer) { restack(cover, layer + outward) }
+pub fn restack_chosen(wanted: Int?) {
+  if @chosen?.cover is some(cover) and wanted is some(layer) { restack(cover, layer) }
 }
 
 pub fn follow(hint: Hint) {

@@ -1,4 +1,5 @@
-// The outline and the handles of the cover that the player has chosen, and Grandmother's green line.
+// The outline and the handles of the cover that the player has chosen, and Grandmother's green
+// line.
 import browser
 import vectors { vec2 }
 import ../rules/cone { Point, hem_depth }
