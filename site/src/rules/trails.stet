@@ -43,7 +43,7 @@ spec fn is_true_to(shower: Shower, trail: Trail) -> Bool {
     and (trail.to == step_count or course_at(shower, trail.run, trail.to) != trail.course)
 }
 
-spec fn course_at(shower: Shower, run: RunIndex, step: Step) -> Course {
+pub spec fn course_at(shower: Shower, run: RunIndex, step: Step) -> Course {
   if gets_in_before(shower.tracks[run], step, step_count) { return :leaking }
   other_course(shower, run, step)
 }
@@ -100,7 +100,7 @@ fn down_run(shower: Shower, run: RunIndex) -> List<Trail> {
   trails
 }
 
-fn courses(shower: Shower, index: RunIndex) -> List<Course> {
+pub fn courses(shower: Shower, index: RunIndex) -> List<Course> {
   claim result.size == step_count
   claim every step in 0..step_count { result[step] == course_at(shower, index, step) }
 
