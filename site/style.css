@@ -8,6 +8,7 @@
   --panel: #1a242b;
   --panel-edge: #2c3a43;
   --rain: #8fd3ff;
+  --seam: #ffd23f;
   --leak: #ff6b5e;
   --dry: #8fdc9a;
 }
@@ -55,6 +56,24 @@ canvas { display: block; width: 100% }
 #chosen { width: 13rem; color: var(--muted-foreground) }
 #chosen strong { color: var(--foreground) }
 
+#side-view { --row: 20px; display: grid; grid-template: "cut title close" auto "cut words words" 1fr / minmax(0, 1fr) 10rem 2rem; align-items: start; gap: 0 12px; padding: 6px 6px 6px 12px }
+#side-view h3 { grid-area: title; align-self: center; font-size: 1rem; white-space: nowrap }
+#side-view > button { grid-area: close }
+#over-leak { grid-area: words }
+#side-view figure { grid-area: cut; display: grid; grid-template: ". ends" "names strips" ". poles" / auto minmax(0, 1fr); gap: 0 8px; margin: 0 10px 0 0; font-size: 0.85rem }
+#side-view figcaption { grid-area: ends; display: flex; justify-content: space-between; margin: 0; color: var(--muted-foreground); font-size: 0.75rem }
+#side-view ol { grid-area: names; margin: 0; padding: 0 0 calc(var(--row) / 2); list-style: none; text-align: end }
+#side-view li { height: var(--row); margin: 0; line-height: var(--row); white-space: nowrap }
+#side-view figure > svg { grid-area: strips; width: 100%; height: 0; min-height: 100%; overflow: visible }
+#side-view figure > svg * { vector-effect: non-scaling-stroke }
+#side-view g { stroke: #d9cdb499 }
+#side-view .bare { fill: var(--leak); opacity: 0.35 }
+.water { fill: none; stroke: var(--rain); stroke-width: 3; stroke-linecap: round; stroke-linejoin: round }
+.water:is(.under_seam, .leaking) { stroke: var(--seam); stroke-width: 3.5; stroke-dasharray: 0.1 6 }
+.water.inside { stroke: var(--leak) }
+.poles { grid-area: poles; position: relative; height: 20px; border-top: 4px solid #8d6a43 }
+.poles .number { position: absolute; top: -6px; width: 20px; height: 20px; translate: -50% }
+
 .sledge { display: flex; flex-wrap: wrap; justify-content: center; align-items: center; min-height: 104px; padding: 4px 8px }
 .sledge p { color: var(--muted-foreground); text-align: center }
 .sledge button { display: grid; justify-items: center; flex: 1 1 4.5rem; min-width: 0; max-width: 6.4rem; padding: 2px 0; border-radius: 8px; cursor: grab; touch-action: none; user-select: none }
@@ -93,11 +112,12 @@ canvas { display: block; width: 100% }
 .leaks li { margin: 0 }
 .leaks button { display: flex; justify-content: start; gap: 10px; width: 100%; padding: 5px 4px; border-radius: 6px; text-align: start; white-space: normal }
 .leaks button:hover { background: var(--panel-edge) }
-.leaks .number { display: grid; flex: none; place-items: center; width: 24px; height: 24px; border-radius: 50%; background: #d92d24; color: white; font-weight: 600 }
+.leaks button[aria-pressed="true"] { background: #3a3626 }
+.number { display: grid; flex: none; place-items: center; width: 24px; height: 24px; border-radius: 50%; background: #d92d24; color: white; font-weight: 600 }
 .legend { display: flex; justify-content: space-between; color: var(--muted-foreground); font-size: 0.8rem }
 .legend li { margin: 0 }
 .legend li::before { content: ""; display: inline-block; width: 18px; margin: 0 6px 2px 0; border-top: 4px solid var(--rain) }
-.legend .under::before { border-top: 4px dotted #ffd23f }
+.legend .under::before { border-top: 4px dotted var(--seam) }
 .legend .inside::before { border-color: var(--leak) }
 
 dialog.help { width: min(36rem, 100vw - 24px); max-width: none; background: var(--panel) }

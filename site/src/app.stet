@@ -7,6 +7,7 @@ import ./views/heading { Heading }
 import ./views/help { Help }
 import ./views/layers { Layers }
 import ./views/report { Report }
+import ./views/side_view { SideView }
 import ./views/sledge { Sledge }
 import ./views/tent_view { Tent }
 import ./views/tools { CoverTools }
@@ -22,6 +23,7 @@ view Page() {
       <Heading/>
       <Board/>
       <CoverTools/>
+      <SideView/>
       <Sledge/>
     </section>
     <Layers/>

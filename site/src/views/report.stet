@@ -1,9 +1,7 @@
 // The button that starts a shower, and what the shower finds.
 import icons { Icon }
 import ../game
-import ../rules/cone { Spot }
-import ../rules/shower { Cause }
-import ../walk
+import ../inspection
 import ../weather
 
 pub view Report() {
@@ -59,13 +57,12 @@ view Welcome() {
 
 view Leaks() {
   <ol class="leaks" aria-label="Leaks">
-    for at, marker in weather.markers key at {
-      cause = weather.shower.leaks[at].cause
+    for at, leak in weather.shower.leaks key at {
       <li>
-        <button class="plain" on.click={await show(cause, marker)}>
+        <button class="plain" aria-pressed={inspection.leak == at} on.click={inspection.open(at)}>
           <span class="number">"{at + 1}"</span>
           <span class="cause">
-            match cause {
+            match leak.cause {
               :bare_spot => "A bare spot lets the rain straight in."
               :wrong_lap(over, under) => {
                 "Water slips under the upper edge of "
@@ -91,12 +88,3 @@ view Legend() {
 }
 
 fn name_at(layer: Int) -> Text { game.kit.covers[game.layout.layers[layer].cover].name }
-
-// Chooses the cover whose edge is at fault, and walks round to the leak.
-fn show(cause: Cause, marker: Spot) {
-  game.choose(if cause is :wrong_lap(over, _) { game.layout.layers.get(over)?.cover } else { none })
-
-  // Choosing a cover starts a walk to its middle, which this has to come after.
-  await next_draw()
-  walk.walk_to(cone.run_bearing(marker.run))
-}

@@ -1,0 +1,41 @@
+// The leak that the player is looking into, which is followed as the tent changes.
+import ./game
+import ./rules/cone
+import ./rules/fault { Fault }
+import ./walk
+import ./weather
+
+var fault: Fault? = none
+
+// Its place in the shower's list of leaks.
+pub live leak: Int? = if weather.is_raining and @fault is some(fault) {
+  fault.find(weather.shower.leaks, game.layout)
+} else {
+  none
+}
+
+// Opens a leak's side view, chooses the cover whose edge is at fault, and walks round to it.
+pub action open(at: Int) {
+  restart if running
+
+  @fault = Fault.of(weather.shower.leaks[at], game.layout)
+  game.choose(if @fault is some(:lap(over, _)) { over } else { none })
+  bearing = cone.run_bearing(weather.markers[at].run)
+
+  // Choosing a cover starts a walk to its middle, which this has to come after.
+  await next_draw()
+  walk.walk_to(bearing)
+}
+
+pub fn close() { @fault = none }
+
+// A cover that's only held over a leak hasn't mended it yet.
+task follow {
+  restart on game.layout, game.held is none, weather.is_raining
+
+  if @leak is some(at) {
+    @fault = Fault.of(weather.shower.leaks[at], game.layout)
+  } else if game.held is none or not weather.is_raining {
+    close()
+  }
+}
