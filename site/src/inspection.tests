@@ -1,5 +1,5 @@
 import test_tabs { BrowserTab, css, open_tab }
-import ./playing { chosen, lay, leaks, open_camp, point_at }
+import ./playing { chosen, drag, lay, leaks, open_camp, point_at }
 
 with test_tabs
 
@@ -101,4 +101,59 @@ test "the side view follows a bare patch as it shrinks, until it's covered for g
 
   lay(tab, "Ochre canvas", 150.0, 260.0)
   expect title(tab) == "" and leaks(tab).size == 2
+}
+
+// Where the hurried pitch has the number of its fourth leak.
+const fourth_number = (68.0, 359.0)
+
+test "a leak is chosen by its number on the board, and closes when its cover goes innermost" {
+  tab = open_in_rain("A Hurried Pitch")
+  drag(tab, fourth_number, fourth_number)
+  expect title(tab) == "Leak 4, from the side"
+  expect strips(tab) == ["Olive canvas", "Tawny hide", "White hide", "Blue blanket"]
+  expect [1, 2, 3, 4].map(row => tab.count(css("#side-view g:nth-of-type({row}) rect")))
+    == [1, 1, 2, 1]
+  expect sentence(tab) == "The water gets in beneath Olive canvas."
+
+  tab.point_at(css(".layers .name", text: "Olive canvas"), 20.0, 5.0)
+  tab.pointer_down()
+  tab.point_at(css(".layers .name", text: "Red blanket"), 20.0, 5.0)
+  tab.point_at(css(".layers .side", text: "Inside, on the poles"), 60.0, -12.0)
+  test_tabs.wait(500ms)
+  tab.pointer_up()
+  expect playing.layers(tab)[7] == "Olive canvas" and title(tab) == "" and leaks(tab).size == 5
+}
+
+test "a drag from a number moves the cover beneath, and only a click on one that shows opens it" {
+  tab = open_in_rain("A Hurried Pitch")
+  drag(tab, fourth_number, (76.0, 359.0))
+  expect title(tab) == "" and tab.is_enabled("Undo")
+  tab.click("Undo")
+  drag(tab, (150.0, 340.0), (150.0, 340.0))
+  expect title(tab) == ""
+  tab.click("Stop the shower")
+  drag(tab, fourth_number, fourth_number)
+  tab.click("Test shower")
+  expect title(tab) == ""
+}
+
+test "a number on bare poles can be clicked, even after a drag" {
+  tab = open_in_rain("Calving Ground")
+  drag(tab, (-82.0, 98.0), (-88.0, 98.0))
+  drag(tab, (117.0, 210.0), (117.0, 210.0))
+  expect sentence(tab) == "No cover lies over this spot."
+}
+
+test "a finger on a phone may miss a number by a little" {
+  tab = test_tabs.open_blank_tab()
+  tab.add_touch_screen()
+  tab.visit("/")
+  tab.resize(390, 800)
+  tab.set_reduced_motion(true)
+  tab.click("A Hurried Pitch")
+  tab.click("Test shower")
+  (x, y) = playing.on_board(tab, fourth_number.0, fourth_number.1)
+  tab.finger_down(css("#board"), x + 18.0, y)
+  tab.finger_up()
+  expect title(tab) == "Leak 4, from the side"
 }

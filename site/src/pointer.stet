@@ -2,9 +2,12 @@
 import page
 import vectors { vec2 }
 import ./game
+import ./inspection
 import ./paint/board
+import ./paint/water
 import ./rules/cone { Point }
 import ./rules/hand { Hand }
+import ./weather
 
 // A press only becomes a drag after this many pixels, so that choosing a cover doesn't shift it.
 const slack = 4.0
@@ -21,9 +24,24 @@ pub var dragged_to: Point? = none
 pub fn press_board(event: PointerEvent) {
   if not is_free(event) { return }
   point = board.point_at(event.x, event.y, event.width)
-  reach = (if event.touch { 22.0 } else { 14.0 }) * board.width / event.width
-  found = on_handle(point, reach) else Hand.on_cover(game.layout, game.kit.shapes(), point)
+  found =
+    on_handle(point, reach_of(event)) else Hand.on_cover(game.layout, game.kit.shapes(), point)
+  @dragged_to = none
   if found is some(hand) { begin(hand, event) } else { game.choose(none) }
+}
+
+// A click on a leak's number opens it. A drag that begins there moves the cover beneath.
+pub fn click_board(event: PointerEvent, sight: water.Sight) {
+  if not weather.is_raining or @dragged_to is not none { return }
+  point = board.point_at(event.x, event.y, event.width)
+  if water.leak_at(point, reach_of(event), weather.markers, sight) is some(at) {
+    inspection.open(at)
+  }
+}
+
+// How far a pointer may miss something on the board by.
+fn reach_of(event: PointerEvent) -> F64 {
+  (if event.touch { 22.0 } else { 14.0 }) * board.width / event.width
 }
 
 fn on_handle(point: Point, reach: F64) -> Hand? {

@@ -123,26 +123,45 @@ fn draw_wrong_laps(pen: Pen, trails: [Trail], sight: Sight) {
   stroke(pen, leak, 5.5 * sight.boldness)
 }
 
-// Numbers the leaks as the report does. A number stands off from its spot, so as not to hide it.
-pub fn draw_markers(pen: Pen, markers: [Spot], sight: Sight) {
-  size = 13.0 * sight.boldness.sqrt()
-  var badges = List<Point>()
+// `leak` is a position in the report, `spot` is where it gets in, and `middle` is where its number is.
+data Badge { leak: Int, spot: Point, middle: Point }
+
+fn Sight.badge_size(self) -> F64 { 13.0 * @boldness.sqrt() }
+
+// A number stands off from its spot, so as not to hide it.
+fn badges(markers: [Spot], sight: Sight) -> List<Badge> {
+  var placed = List<Badge>()
   for at, spot in markers {
     if spot.step >= sight.reach or not sight.sees(spot.run) { continue }
-    place = sight.place(spot.run, 0.0, F64(spot.step) + 0.5)
-    ripple = (sight.seconds * 0.9 + 0.37 * F64(at)).floor_mod(1.0)
+    below = sight.place(spot.run, 0.0, F64(spot.step) + 5.0 + 4.0 / sight.boldness)
+    middle = clear_of(placed.map(badge => badge.middle), below, 2.0 * sight.badge_size())
+    placed.push(Badge { leak: at, spot: sight.place(spot.run, 0.0, F64(spot.step) + 0.5), middle })
+  }
+
+  placed
+}
+
+// Numbers the leaks as the report does.
+pub fn draw_markers(pen: Pen, markers: [Spot], sight: Sight) {
+  size = sight.badge_size()
+  for badge in badges(markers, sight) {
+    ripple = (sight.seconds * 0.9 + 0.37 * F64(badge.leak)).floor_mod(1.0)
     pen.begin_path()
-    add_circle(pen, place, size * (0.3 + 1.2 * ripple))
+    add_circle(pen, badge.spot, size * (0.3 + 1.2 * ripple))
     stroke(pen, "rgb(255 255 255 / {1.0 - ripple})", 1.5)
 
-    below = sight.place(spot.run, 0.0, F64(spot.step) + 5.0 + 4.0 / sight.boldness)
-    badge = clear_of(badges, below, 2.0 * size)
-    badges.push(badge)
-    surface.line(pen, place, badge, "white", 1.5)
-    surface.disc(pen, badge, size, "#d92d24")
+    surface.line(pen, badge.spot, badge.middle, "white", 1.5)
+    surface.disc(pen, badge.middle, size, "#d92d24")
     stroke(pen, "white", 1.5)
-    surface.label(pen, "{at + 1}", badge, "white", size * 1.15)
+    surface.label(pen, "{badge.leak + 1}", badge.middle, "white", size * 1.15)
   }
+}
+
+// The leak whose number is nearest to a point, if that's on it or within `reach` of its middle. Of
+// two in one place, it's the one that's drawn on top.
+pub fn leak_at(point: Point, reach: F64, markers: [Spot], sight: Sight) -> Int? {
+  nearest = try badges(markers, sight).min_by(badge => ((badge.middle - point).length(), -badge.leak))
+  if (nearest.middle - point).length() <= max(reach, sight.badge_size()) { nearest.leak } else { none }
 }
 
 // The first place at or round `wanted` that's at least `room` from all the others. In a crowd there

@@ -37,6 +37,7 @@ pub view Board() {
     on.pointermove={pointer.move(event)}
     on.pointerup={pointer.release(event)}
     on.pointercancel={pointer.cancel(event)}
+    on.click={pointer.click_board(event, picture.sight(:unrolled, @canvas.boldness))}
   ></canvas>
 }
 

@@ -27,7 +27,10 @@ pub view Help() {
         "At an upper edge that’s left outside, it slips underneath. "
         "It gets in when the cover that it’s on ends, with no other beneath to catch it."
       </p>
-      <p>"To win, come through a test shower dry. You can mend leaks while it rains."</p>
+      <p>
+        "To win, come through a test shower dry. You can mend leaks while it rains. "
+        "Choose one, in the list or by its number on the board, to see into it from the side."
+      </p>
       <details>
         <summary>"Keys"</summary>
         <shortcuts.Sheet commands={Command.all.map(command => command.shortcut())}/>

@@ -30,7 +30,10 @@ pub helper fitted(width: F64, height: F64, origin: Point) {
 }
 
 pub fn draw_water(pen: Pen, seen_from: Viewpoint, boldness: F64) {
-  sight = water.Sight { seen_from, reach: weather.reach, seconds: weather.seconds, boldness }
-  water.draw(pen, weather.trails, sight)
-  water.draw_markers(pen, weather.markers, sight)
+  water.draw(pen, weather.trails, sight(seen_from, boldness))
+  water.draw_markers(pen, weather.markers, sight(seen_from, boldness))
+}
+
+pub fn sight(seen_from: Viewpoint, boldness: F64) -> water.Sight {
+  water.Sight { seen_from, reach: weather.reach, seconds: weather.seconds, boldness }
 }
