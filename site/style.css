@@ -23,6 +23,7 @@ main {
     "layers work camp" auto
     / 14rem minmax(0, 1fr) clamp(19rem, 25vw, 26rem);
   align-items: start;
+  align-content: start;
   max-width: 110rem;
   margin: 0 auto;
   padding: 10px 14px 14px;
@@ -100,7 +101,7 @@ canvas { display: block; width: 100% }
 .scene button:first-of-type { left: 8px }
 .scene button:last-of-type { right: 8px }
 
-.report { display: grid; gap: 10px; padding: 12px }
+.report { display: grid; gap: 8px; padding: 10px }
 .report > button { min-height: 42px; font-size: 1rem }
 .gauge { display: grid; grid-template-columns: 6.6rem 1fr; align-items: center; font-variant-numeric: tabular-nums }
 .gauge progress { width: 100% }
@@ -108,13 +109,12 @@ canvas { display: block; width: 100% }
 #verdict.dry { color: var(--dry); font: 700 1.4rem var(--font-heading) }
 .welcome { display: grid; gap: 10px }
 .leaks, .legend { margin: 0; padding: 0; list-style: none }
-.leaks { max-height: 13.5rem; overflow-y: auto }
 .leaks li { margin: 0 }
-.leaks button { display: flex; justify-content: start; gap: 10px; width: 100%; padding: 5px 4px; border-radius: 6px; text-align: start; white-space: normal }
+.leaks button { display: flex; justify-content: start; gap: 8px; width: 100%; padding: 4px 2px; border-radius: 6px; font-size: 0.75rem; line-height: 1.3; text-align: start; white-space: normal }
 .leaks button:hover { background: var(--panel-edge) }
 .leaks button[aria-pressed="true"] { background: #3a3626 }
 .number { display: grid; flex: none; place-items: center; width: 24px; height: 24px; border-radius: 50%; background: #d92d24; color: white; font-weight: 600 }
-.legend { display: flex; justify-content: space-between; color: var(--muted-foreground); font-size: 0.8rem }
+.legend { display: flex; flex-wrap: wrap; gap: 0 8px; justify-content: space-between; color: var(--muted-foreground); font-size: 0.8rem }
 .legend li { margin: 0 }
 .legend li::before { content: ""; display: inline-block; width: 18px; margin: 0 6px 2px 0; border-top: 4px solid var(--rain) }
 .legend .under::before { border-top: 4px dotted var(--seam) }
@@ -152,15 +152,36 @@ dialog.help p { color: var(--foreground) }
   }
 }
 
-@media (max-width: 800px) {
-  main { grid-template: "masthead" "work" "camp" "layers" / minmax(0, 1fr); padding-inline: 8px }
+/* On a phone the board stays where it is, and everything else scrolls past it. */
+@media (max-width: 800px), (orientation: landscape) and (max-width: 1100px) and (max-height: 500px) {
+  main { display: flex; flex-wrap: wrap; gap: 8px; padding-inline: 8px }
+  .work, .camp { display: contents }
+  .masthead, .work > *, .scene { width: 100% }
+  html { scroll-padding-top: min(58vw, 45dvh) }
+  #board { position: sticky; top: 0; z-index: 2; width: min(100%, 45dvh * 900 / 520); margin-inline: auto; background: var(--night) }
   .masthead h1 { font-size: 1.3rem }
   .masthead nav { order: 1; width: 100%; justify-content: space-between }
   .work h2 { font-size: 1.1rem }
   .story { min-height: 3em; margin-top: 4px }
   .tools { flex-wrap: wrap; gap: 4px }
   #chosen { width: 100%; text-align: center }
+  #side-view { grid-template: "title close" "words words" "cut cut" / minmax(0, 1fr) auto; scroll-margin-top: 4.5rem }
+  .sledge:not(:has(button)) { min-height: 0 }
 
-  /* The shower's button comes first, so that it's on the screen along with the board. */
-  .camp { display: flex; flex-direction: column-reverse }
+  /* The layers and the shower's button share a row, so that both are on the first screen. */
+  .layers, .report { flex: 1 1 40%; min-width: 0 }
+  .layers { gap: 4px; padding: 8px 4px }
+  .layers li { gap: 0; padding: 0 2px }
+  .layers button.plain { gap: 4px; font-size: 0.8rem; text-align: start; white-space: normal }
+  .layers .thumbnail { flex: none; width: 28px }
+  .report { padding: 8px 0 }
+  .report button { white-space: normal }
+  .scene { order: 1; overflow: hidden; border-radius: 12px }
+}
+
+/* A phone that's on its side has the board on the left. */
+@media (orientation: landscape) and (max-width: 1100px) and (max-height: 500px) {
+  html { scroll-padding-top: 0 }
+  main { padding-left: 52vw }
+  #board { position: fixed; top: 50%; left: 4px; width: min(52vw - 8px, 100dvh * 900 / 520); translate: 0 -50% }
 }

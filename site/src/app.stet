@@ -13,7 +13,11 @@ import ./views/tent_view { Tent }
 import ./views/tools { CoverTools }
 
 view Page() {
-  <main on.keydown={commands.press(event)} on.wheel={pointer.wheel(event)}>
+  <main
+    style.min-height="{pointer.least_page_height}px"
+    on.keydown={commands.press(event)}
+    on.wheel={pointer.wheel(event)}
+  >
     <header class="masthead">
       <h1>"Cover the Herders’ Tent"</h1>
       <Camps/>

@@ -25,6 +25,7 @@ pub action open(at: Int) {
   // Choosing a cover starts a walk to its middle, which this has to come after.
   await next_draw()
   walk.walk_to(bearing)
+  Window.scroll_into_view("side-view")
 }
 
 pub fn close() { @fault = none }

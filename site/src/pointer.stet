@@ -21,6 +21,10 @@ var wheel_left_over = 0.0
 // Where the pointer is in the window, if the latest press has become a drag.
 pub var dragged_to: Point? = none
 
+// The page mustn't get shorter during a drag, as leaks go, or it could scroll under the pointer.
+var height_at_press = 0.0
+pub live least_page_height = if game.held is none { 0.0 } else { @height_at_press }
+
 pub fn press_board(event: PointerEvent) {
   if not is_free(event) { return }
   point = board.point_at(event.x, event.y, event.width)
@@ -70,6 +74,7 @@ fn begin(hand: Hand, event: PointerEvent) {
   @pressed_at = vec2(event.client_x, event.client_y)
   @dragged_to = none
   @wheel_left_over = 0.0
+  if page.rect("main") is some(box) { @height_at_press = box.height }
   game.take_hold(hand)
 }
 

@@ -123,7 +123,8 @@ fn draw_wrong_laps(pen: Pen, trails: [Trail], sight: Sight) {
   stroke(pen, leak, 5.5 * sight.boldness)
 }
 
-// `leak` is a position in the report, `spot` is where it gets in, and `middle` is where its number is.
+// `leak` is a position in the report, `spot` is where it gets in, and `middle` is where its number
+// is.
 data Badge { leak: Int, spot: Point, middle: Point }
 
 fn Sight.badge_size(self) -> F64 { 13.0 * @boldness.sqrt() }
@@ -160,8 +161,13 @@ pub fn draw_markers(pen: Pen, markers: [Spot], sight: Sight) {
 // The leak whose number is nearest to a point, if that's on it or within `reach` of its middle. Of
 // two in one place, it's the one that's drawn on top.
 pub fn leak_at(point: Point, reach: F64, markers: [Spot], sight: Sight) -> Int? {
-  nearest = try badges(markers, sight).min_by(badge => ((badge.middle - point).length(), -badge.leak))
-  if (nearest.middle - point).length() <= max(reach, sight.badge_size()) { nearest.leak } else { none }
+  nearest =
+    try badges(markers, sight).min_by(badge => ((badge.middle - point).length(), -badge.leak))
+  if (nearest.middle - point).length() <= max(reach, sight.badge_size()) {
+    nearest.leak
+  } else {
+    none
+  }
 }
 
 // The first place at or round `wanted` that's at least `room` from all the others. In a crowd there
