@@ -1,6 +1,8 @@
+import json
 import test_tabs { BrowserTab, css }
 import ./playing { color_at, open_camp, shower, verdict }
 import ./rules/camp { Camp }
+import ./rules/journey { Journey }
 
 with test_tabs
 
@@ -21,11 +23,29 @@ test "the hints lead to a dry tent, and stop at the next camp" {
   expect verdict(tab) == "Not a drop inside."
   tab.click("On to A Hurried Pitch")
   expect not tab.is_visible("Do it for me")
+}
+
+test "at the hurried pitch only the order is wrong, and each restack is one step of undo" {
+  tab = open_camp("A Hurried Pitch")
+  as_found = playing.layers(tab)
   tab.click("Hint")
-  expect tab.texts(css("#story"))
-    == ["Grandmother says, “Cream canvas belongs under Blue blanket.”"]
-  tab.click("Do it for me")
-  expect playing.layers(tab)[6..] == ["Blue blanket", "Cream canvas"]
+  var said = List<Text>()
+  while tab.is_visible("Do it for me") and said.size < 7 {
+    said.extend(tab.texts(css("#story")))
+    tab.click("Do it for me")
+  }
+
+  expect said == [
+    "Grandmother says, “Only the order is wrong. Red blanket goes just over Brown hide.”",
+    "Grandmother says, “Only the order is wrong. Blue blanket goes just over Brown hide.”",
+    "Grandmother says, “One move will do it. Olive canvas goes just under White hide.”",
+  ]
+
+  expect tab.texts(css("#story")) == ["Grandmother nods. “That will keep the rain out.”"]
+  saved = json.decode<Journey>(tab.stored(:local, "herders-tent") else never)
+  expect saved.layout(:hurried).layers.all(laid => Camp.hurried.kit().start.layers.has(laid))
+  for _ in said { tab.click("Undo") }
+  expect playing.layers(tab) == as_found and tab.is_disabled("Undo")
 }
 
 // Looks below the hem, along the arc where the ochre canvas should have its lower left corner.

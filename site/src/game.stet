@@ -124,7 +124,7 @@ pub fn restack_chosen(wanted: Int?) {
 pub fn follow(hint: Hint) {
   match hint {
     :place(laid) => choose(laid.cover)
-    :tuck(cover, _) => choose(cover)
+    :restack(cover, _) | :reorder(cover, _) => choose(cover)
     :none_needed => return
   }
 

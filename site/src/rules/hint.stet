@@ -1,19 +1,25 @@
-// Grandmother's advice. It leads to the camp's known answer one move at a time, though there are
-// many other ways to make a tent dry.
+// Grandmother's advice. She starts from the player's tent, and only turns to the camp's known
+// answer when no order of its covers is dry.
 import ./camp { Kit }
 import ./footprint
 import ./layout { Laid, Layout, Pose }
+import ./order
 import ./tent
 
-// `cover` and `under` are covers.
-pub type Hint = none_needed | place(Laid) | tuck(cover: Int, under: Int)
+// A `restack` makes the tent dry, and a `reorder` is a step on the way. In both, `cover` goes just
+// over or under the cover `past`, whichever side it isn't on now.
+pub type Hint =
+  | none_needed
+  | restack(cover: Int, past: Int)
+  | reorder(cover: Int, past: Int)
+  | place(Laid)
 
 // She only fusses over a cover that's nearly right once everything else has been mended.
 const near_enough = 18.0
 
 pub fn next(kit: Kit, layout: Layout) -> Hint {
   claim (result == :none_needed) == tent.sheds_rain(layout, kit.shapes())
-  claim result == :none_needed or is_toward(kit.answer, layout, result)
+  claim if result is :place(laid) { is_toward(kit.answer, layout, laid) }
 
   find(kit, layout) else panic("every camp's answer is dry")
 }
@@ -23,38 +29,44 @@ fn find(kit: Kit, layout: Layout) -> Hint? {
   claim if tent.sheds_rain(kit.answer, kit.shapes()) { result is not none }
 
   claim (result == some(:none_needed)) == tent.sheds_rain(layout, kit.shapes())
-  claim if result is some(hint) { hint == :none_needed or is_toward(kit.answer, layout, hint) }
+  claim if result is some(:place(laid)) { is_toward(kit.answer, layout, laid) }
 
   if tent.is_dry(layout, kit.shapes()) { return Hint.none_needed }
-  prove if layout.includes(kit.answer) { not tent.sheds_rain(kit.answer, kit.shapes()) } by {
-    if tent.sheds_rain(kit.answer, kit.shapes()) {
-      tent.spare_covers_do_no_harm(kit.answer, layout, kit.shapes())
-    }
-  }
-
-  far_out(kit, layout) else misordered(kit.answer, layout) else furthest_out(kit, layout)
+  misordered(kit, layout) else far_out(kit, layout) else furthest_out(kit, layout)
 }
 
-// The hint names something that the answer has and the layout hasn't.
-spec fn is_toward(answer: Layout, layout: Layout, hint: Hint) -> Bool {
-  match hint {
-    :none_needed => false
-    :place(laid) => answer.layers.has(laid) and layout.pose_of(laid.cover) != laid.pose
-    :tuck(cover, under) => answer.is_under(cover, under) and layout.is_under(under, cover)
-  }
+// The answer has this cover in this place, and the layout hasn't.
+spec fn is_toward(answer: Layout, layout: Layout, laid: Laid) -> Bool {
+  answer.layers.has(laid) and layout.pose_of(laid.cover) != laid.pose
 }
 
 pub fn Hint.follow(self, edit layout: Layout) {
   claim match self {
     :none_needed => layout == old layout
     :place(laid) => layout.pose_of(laid.cover) == laid.pose
-    :tuck(cover, under) => if old layout.is_under(under, cover) { layout.is_under(cover, under) }
+    :restack(cover, past) | :reorder(cover, past) => (if old layout.is_under(past, cover) {
+      layout.is_under(cover, past)
+    }) and (if old layout.is_under(cover, past) { layout.is_under(past, cover) })
   }
 
   match self {
     :none_needed => {}
     :place(laid) => layout.lay(laid.cover, laid.pose)
-    :tuck(cover, under) => if layout.layer_of(under) is some(layer) { layout.restack(cover, layer) }
+    :restack(cover, past) | :reorder(cover, past) => if layout.layer_of(past) is some(layer) {
+      layout.restack(cover, layer)
+    }
+  }
+}
+
+fn misordered(kit: Kit, layout: Layout) -> Hint? {
+  move = try order.best_restack(kit.runs(layout), layout.layers.size)
+  (cover, past) = (layout.layers[move.from].cover, layout.layers[move.to].cover)
+  var after = copy layout
+  Hint.restack(cover, past).follow(edit after)
+  if tent.is_dry(after, kit.shapes()) {
+    Hint.restack(cover, past)
+  } else {
+    Hint.reorder(cover, past)
   }
 }
 
@@ -83,37 +95,4 @@ fn distance_from_line(kit: Kit, wanted: Laid, pose: Pose) -> F64 {
 
   // A point and its opposite are the same place on the tent.
   min(cover.distance_from(line), cover.map(corner => -corner).distance_from(line))
-}
-
-// Finds the innermost layer at which the order differs from the answer's, leaving out spare covers.
-fn misordered(answer: Layout, layout: Layout) -> Hint? {
-  proved require every laid in answer.layers { layout.has(laid.cover) }
-  claim if result is some(hint) { is_toward(answer, layout, hint) }
-  claim if result is none {
-    every upper in 0..answer.layers.size {
-      every lower in 0..upper {
-        layout.is_under(answer.layers[lower].cover, answer.layers[upper].cover)
-      }
-    }
-  }
-
-  var matched = 0
-  for layer, laid in layout.layers {
-    invariant every at, wanted in answer.layers {
-      (at < matched) == (layout.layer_of(wanted.cover) is some(found) and found < layer)
-    }
-
-    invariant every upper in 0..matched {
-      every lower in 0..upper {
-        layout.is_under(answer.layers[lower].cover, answer.layers[upper].cover)
-      }
-    }
-
-    if not answer.has(laid.cover) { continue }
-    wanted = answer.layers[matched].cover
-    if wanted != laid.cover { return Hint.tuck(wanted, laid.cover) }
-    matched += 1
-  }
-
-  none
 }

@@ -122,5 +122,57 @@ test "hints that are followed by hand never stick on a cover that's on its line"
     layout.lay(laid.cover, Slip.hair.from(laid.pose))
   }
 
+  for _ in 1..layout.layers.size {
+    hint = next(kit, layout)
+    if hint is :none_needed | :place(_) { break }
+    hint.follow(edit layout)
+  }
+
   expect next(kit, layout) == :none_needed
+}
+
+// Every cover of the answer has had twenty presses of Right.
+fn moved_round(kit: Kit) -> Layout {
+  Layout.of(kit.answer.layers.map(laid => Laid { ..laid, pose: laid.pose.shifted(300, 0) }))
+}
+
+fn cover_named(kit: Kit, name: Str) -> Int {
+  kit.covers.find_where(cover => cover.name == name) else panic("there's no such cover")
+}
+
+fn lie_alike(layout: Layout, other: Layout) -> Bool {
+  layout.layers.sorted_by(laid => laid.cover) == other.layers.sorted_by(laid => laid.cover)
+}
+
+test "a tent that's one tuck from dry gets that tuck, wherever it stands" {
+  kit = Camp.river.kit()
+  (silver, ochre) = (cover_named(kit, "Silver bark"), cover_named(kit, "Ochre canvas"))
+  var layout = moved_round(kit)
+  layout.restack(silver, 6)
+  hint = next(kit, layout)
+  expect hint == :restack(silver, ochre) or hint == :restack(ochre, silver)
+  hint.follow(edit layout)
+  expect tent.is_dry(layout, kit.shapes()) and lie_alike(layout, moved_round(kit))
+}
+
+test "a shuffled answer is only restacked, in fewer moves than it has covers" {
+  set_time_limit(120s)
+  kit = each(Camp.all).kit()
+  var rng = random.new(each(0..4)), layers = copy moved_round(kit).layers
+  if kit.covers.size > layers.size {
+    spare = List.filled_by(kit.covers.size, at => at).first_where(at => not kit.answer.has(at))
+    layers.push(Laid { cover: spare else never, pose: Pose { bearing: 0, depth: 200, turn: 0 } })
+  }
+
+  rng.shuffle(edit layers)
+  var layout = Layout.of(layers)
+  for _ in 1..layers.size {
+    hint = next(kit, layout)
+    if hint == :none_needed { break }
+    hint.follow(edit layout)
+    expect lie_alike(layout, Layout.of(layers))
+    expect (hint is :restack(_, _)) == tent.is_dry(layout, kit.shapes())
+  }
+
+  expect tent.is_dry(layout, kit.shapes())
 }

@@ -29,8 +29,14 @@ fn words(hint: Hint) -> Text {
   match hint {
     :none_needed => "Grandmother nods. “That will keep the rain out.”"
     :place(laid) => "Grandmother points. “{name(laid.cover)} goes on the green line.”"
-    :tuck(cover, under) => "Grandmother says, “{name(cover)} belongs under {name(under)}.”"
+    :restack(cover, past) => "Grandmother says, “One move will do it. {passing(cover, past)}”"
+    :reorder(cover, past) => "Grandmother says, “Only the order is wrong. {passing(cover, past)}”"
   }
+}
+
+fn passing(cover: Int, past: Int) -> Text {
+  outermost = game.settled.layers.last_where(laid => laid.cover == cover or laid.cover == past)
+  "{name(cover)} goes just {if outermost?.cover == cover { "under" } else { "over" }} {name(past)}."
 }
 
 fn name(cover: Int) -> Text { game.kit.covers[cover].name }
