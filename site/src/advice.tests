@@ -2,7 +2,8 @@ import json
 import test_tabs { BrowserTab, css }
 import ./playing { color_at, open_camp, shower, verdict }
 import ./rules/camp { Camp }
-import ./rules/journey { Journey }
+import ./rules/journey { Journey, Pitch }
+import ./rules/layout { Laid }
 
 with test_tabs
 
@@ -88,4 +89,56 @@ test "the hints win every camp in the browser too" {
 
   tab.click("Test shower")
   expect verdict(tab) == "Not a drop inside." and tab.count(css(".tick")) == 1
+}
+
+// Opens a camp whose answer has had twenty presses of Right on every cover.
+fn open_moved_round(camp: Camp) -> BrowserTab {
+  tab = open_camp(camp.title)
+  layers = camp.kit().answer.layers.map(laid => Laid { ..laid, pose: laid.pose.shifted(300, 0) })
+  tab.store(:local, "herders-tent", json.encode(Journey {
+    camp,
+    pitches: [Pitch { camp, layers }],
+  }))
+
+  tab
+}
+
+fn advice(tab: BrowserTab) -> Text { tab.texts(css("#story")).join("") }
+
+const nod = "Grandmother nods. “That will keep the rain out.”"
+
+test "a cover that's a few presses out is nudged back, by the keys or in one step of undo" {
+  tab = open_moved_round(:river)
+  tab.click("Silver bark")
+  for _ in 0..7 { tab.press("up") }
+  tab.click("Hint")
+  words = "Grandmother points. “Move Silver bark toward the hem, to the green line."
+  expect advice(tab) == "{words} That’s 3 presses of Down.”"
+  tab.click("Do it for me")
+  expect advice(tab) == nod
+  tab.click("Undo")
+  for presses in ["3 presses", "2 presses", "1 press"] {
+    expect advice(tab) == "{words} That’s {presses} of Down.”"
+    tab.press("down")
+  }
+
+  expect advice(tab) == nod
+}
+
+test "the key that she names is the one that goes the way that she says" {
+  set_time_limit(120s)
+  tab = open_moved_round(:calving)
+  (mistake, times, way, key) = each(
+    ("left", 12, "round to the right", "Right"),
+    ("right", 14, "round to the left", "Left"),
+    ("down", 11, "toward the peak", "Up"),
+  )
+
+  tab.click("Olive canvas")
+  for _ in 0..times { tab.press(mistake) }
+  tab.click("Hint")
+  expect advice(tab)
+    == "Grandmother points. “Move Olive canvas {way}, to the green line. That’s 1 press of {key}.”"
+  tab.press(key.lower_ascii())
+  expect advice(tab) == nod
 }

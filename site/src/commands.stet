@@ -1,6 +1,7 @@
 // Everything that a key or a toolbar button does. One table feeds both, so they can't disagree.
 import widgets/shortcuts
 import ./game
+import ./rules/nudge { Key }
 import ./weather
 
 pub table Command | label: Str                 | keys: Str {
@@ -48,12 +49,12 @@ pub fn run(command: Command) {
   match command {
     :turn_left => game.turn(-15)
     :turn_right => game.turn(15)
-    :ease_left => game.turn(-3)
-    :ease_right => game.turn(3)
-    :move_left => game.nudge(-15, 0)
-    :move_right => game.nudge(15, 0)
-    :move_up => game.nudge(0, -6)
-    :move_down => game.nudge(0, 6)
+    :ease_left => game.turn(Key.ease_left.turn)
+    :ease_right => game.turn(Key.ease_right.turn)
+    :move_left => game.nudge(:left)
+    :move_right => game.nudge(:right)
+    :move_up => game.nudge(:up)
+    :move_down => game.nudge(:down)
     :lift => game.restack_chosen(game.lifted_layer)
     :tuck => game.restack_chosen(game.tucked_layer)
     :take_off => game.take_off()

@@ -8,6 +8,7 @@ import ./rules/hand { Hand, first_pose }
 import ./rules/hint { Hint }
 import ./rules/journey { Journey }
 import ./rules/layout { Layout }
+import ./rules/nudge { Key }
 import ./rules/overlap
 
 live saved = storage.slot("herders-tent", Journey {}, on.outside_change: begin_sitting())
@@ -102,9 +103,9 @@ pub fn turn(degrees: Int) {
   }
 }
 
-pub fn nudge(round: Int, down: Int) {
+pub fn nudge(key: Key) {
   laid = copy @chosen else return
-  change(it => it.lay(laid.cover, laid.pose.shifted(round, down)))
+  change(it => it.lay(laid.cover, key.pressed(laid.pose)))
 }
 
 pub fn take_off() {
@@ -123,6 +124,7 @@ pub fn restack_chosen(wanted: Int?) {
 
 pub fn follow(hint: Hint) {
   match hint {
+    :nudge(small) => choose(small.cover)
     :place(laid) => choose(laid.cover)
     :restack(cover, _) | :reorder(cover, _) => choose(cover)
     :none_needed => return

@@ -50,24 +50,43 @@ pub fn runs(layout: Layout, shapes: [Shape]) -> List<Run> {
   claim result.size == run_count
   claim every index in 0..run_count { is_dressed(result[index], index, layout.layers, shapes) }
 
-  placed = layout.layers.map(laid => hung(shapes[laid.cover], laid.pose.depth, laid.pose.turn))
+  placed = all_hung(layout, shapes)
   var found = List<Run>()
   for index in 0..run_count {
     invariant found.size == index
     invariant every done in 0..index { is_dressed(found[done], done, layout.layers, shapes) }
 
-    var run = Run { spans: [] }
-    for layer, laid in layout.layers {
-      invariant is_dressed(run, index, layout.layers[..layer], shapes)
-
-      round = cone.offset(laid.pose.bearing, cone.run_bearing(index))
-      add_spans(edit run, layer, placed[layer].crossings(cone.heading(F64(round))))
-    }
-
-    found.push(run)
+    found.push(dressed(index, layout, shapes, placed))
   }
 
   found
+}
+
+// Just one of those runs.
+pub fn run_at(layout: Layout, shapes: [Shape], index: RunIndex) -> Run {
+  require layout.fits(shapes.size)
+  claim is_dressed(result, index, layout.layers, shapes)
+
+  dressed(index, layout, shapes, all_hung(layout, shapes))
+}
+
+fn dressed(index: RunIndex, layout: Layout, shapes: [Shape], placed: [Shape]) -> Run {
+  proved require layout.fits(shapes.size) and placed == all_hung(layout, shapes)
+  claim is_dressed(result, index, layout.layers, shapes)
+
+  var run = Run { spans: [] }
+  for layer, laid in layout.layers {
+    invariant is_dressed(run, index, layout.layers[..layer], shapes)
+
+    round = cone.offset(laid.pose.bearing, cone.run_bearing(index))
+    add_spans(edit run, layer, placed[layer].crossings(cone.heading(F64(round))))
+  }
+
+  run
+}
+
+fn all_hung(layout: Layout, shapes: [Shape]) -> List<Shape> {
+  layout.layers.map(laid => hung(shapes[laid.cover], laid.pose.depth, laid.pose.turn))
 }
 
 fn hung(shape: Shape, depth: Depth, turn: Turn) -> Shape {

@@ -1,8 +1,9 @@
 // Grandmother's advice. She starts from the player's tent, and only turns to the camp's known
-// answer when no order of its covers is dry.
+// answer when neither a new order nor a nudge would make it dry.
 import ./camp { Kit }
 import ./footprint
 import ./layout { Laid, Layout, Pose }
+import ./nudge { Nudge }
 import ./order
 import ./tent
 
@@ -12,6 +13,7 @@ pub type Hint =
   | none_needed
   | restack(cover: Int, past: Int)
   | reorder(cover: Int, past: Int)
+  | nudge(Nudge)
   | place(Laid)
 
 // She only fusses over a cover that's nearly right once everything else has been mended.
@@ -32,7 +34,7 @@ fn find(kit: Kit, layout: Layout) -> Hint? {
   claim if result is some(:place(laid)) { is_toward(kit.answer, layout, laid) }
 
   if tent.is_dry(layout, kit.shapes()) { return Hint.none_needed }
-  misordered(kit, layout) else far_out(kit, layout) else furthest_out(kit, layout)
+  misordered(kit, layout) else nudged(kit, layout) else toward_answer(kit, layout)
 }
 
 // The answer has this cover in this place, and the layout hasn't.
@@ -43,6 +45,7 @@ spec fn is_toward(answer: Layout, layout: Layout, laid: Laid) -> Bool {
 pub fn Hint.follow(self, edit layout: Layout) {
   claim match self {
     :none_needed => layout == old layout
+    :nudge(small) => layout == small.made(old layout)
     :place(laid) => layout.pose_of(laid.cover) == laid.pose
     :restack(cover, past) | :reorder(cover, past) => (if old layout.is_under(past, cover) {
       layout.is_under(cover, past)
@@ -51,10 +54,20 @@ pub fn Hint.follow(self, edit layout: Layout) {
 
   match self {
     :none_needed => {}
+    :nudge(small) => layout = small.made(layout)
     :place(laid) => layout.lay(laid.cover, laid.pose)
     :restack(cover, past) | :reorder(cover, past) => if layout.layer_of(past) is some(layer) {
       layout.restack(cover, layer)
     }
+  }
+}
+
+// The cover that's to be moved, and where its green line is drawn.
+pub fn Hint.green_line(self, layout: Layout) -> Laid? {
+  match self {
+    :nudge(small) => Laid { cover: small.cover, pose: try small.pose(layout) }
+    :place(laid) => laid
+    :none_needed | :restack(_, _) | :reorder(_, _) => none
   }
 }
 
@@ -68,6 +81,12 @@ fn misordered(kit: Kit, layout: Layout) -> Hint? {
   } else {
     Hint.reorder(cover, past)
   }
+}
+
+fn nudged(kit: Kit, layout: Layout) -> Hint? { Hint.nudge(try nudge.find(layout, kit.shapes())) }
+
+fn toward_answer(kit: Kit, layout: Layout) -> Hint? {
+  far_out(kit, layout) else furthest_out(kit, layout)
 }
 
 fn far_out(kit: Kit, layout: Layout) -> Hint? {

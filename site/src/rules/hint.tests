@@ -47,7 +47,7 @@ test "covers that are nearly right are put right at last, with a spare one among
   layout.lay(9, Pose { bearing: 1365, depth: 400, turn: 0 })
   layout.restack(9, each(0..10))
   expect far_out(kit, layout) is none
-  expect next(kit, layout) == :place(worst)
+  expect toward_answer(kit, layout) == Hint.place(worst)
   expect ends_dry(kit, layout)
 }
 
@@ -80,7 +80,7 @@ test "a cover that's out by a hair isn't pointed at while others let the rain in
     layout.lay(laid.cover, laid.pose.shifted(round, down))
   }
 
-  expect next(kit, layout) == :place(kit.answer.layers[2])
+  expect toward_answer(kit, layout) == Hint.place(kit.answer.layers[2])
 }
 
 // The ways in which a hand can leave a cover when it's aiming for the green line.
@@ -175,4 +175,13 @@ test "a shuffled answer is only restacked, in fewer moves than it has covers" {
   }
 
   expect tent.is_dry(layout, kit.shapes())
+}
+
+test "a nudge's green line is where its presses take the cover" {
+  kit = Camp.river.kit()
+  var layout = moved_round(kit)
+  silver = copy layout.layers[0]
+  layout.lay(silver.cover, silver.pose.shifted(0, -42))
+  expect next(kit, layout).green_line(layout)
+    == Laid { ..silver, pose: silver.pose.shifted(0, -24) }
 }

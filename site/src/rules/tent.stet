@@ -19,6 +19,26 @@ pub fn is_dry(layout: Layout, shapes: [Shape]) -> Bool {
   shower.is_dry()
 }
 
+// This is quicker than a shower, since it stops there and gathers no leaks.
+pub fn first_wet_run(layout: Layout, shapes: [Shape]) -> RunIndex? {
+  claim (result is none) == sheds_rain(layout, shapes)
+
+  for index, run in footprint.runs(layout, shapes) {
+    proof water_finds_any_way_down(layout, shapes, index, run)
+    if not drip.is_shed(drip.trace(run)) { return index }
+  }
+
+  none
+}
+
+pub fn is_wet_on(layout: Layout, shapes: [Shape], index: RunIndex) -> Bool {
+  claim result == not has_way_down(layout, shapes, index)
+
+  run = footprint.run_at(layout, shapes, index)
+  proof water_finds_any_way_down(layout, shapes, index, run)
+  not drip.is_shed(drip.trace(run))
+}
+
 pub spec fn sheds_rain(layout: Layout, shapes: [Shape]) -> Bool {
   layout.fits(shapes.size) and every index in 0..run_count { has_way_down(layout, shapes, index) }
 }

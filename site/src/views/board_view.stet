@@ -45,7 +45,7 @@ fn draw(pen: Pen, boldness: F64) {
   covers = game.kit.covers
   sheet.update(covers, game.layout)
   board.draw(pen, boldness)
-  if advice.hint is some(:place(laid)) {
+  if advice.hint is some(hint) and hint.green_line(game.settled) is some(laid) {
     handles.draw_green_line(pen, covers[laid.cover], laid.pose)
   }
 

@@ -3,6 +3,7 @@ import ../advice
 import ../game
 import ../rules/camp { story }
 import ../rules/hint { Hint }
+import ../rules/nudge { Key, Nudge }
 import ./tools { HistoryTools }
 
 // The camp's name and its story, which gives way to a hint.
@@ -29,6 +30,7 @@ fn words(hint: Hint) -> Text {
   match hint {
     :none_needed => "Grandmother nods. “That will keep the rain out.”"
     :place(laid) => "Grandmother points. “{name(laid.cover)} goes on the green line.”"
+    :nudge(small) => "Grandmother points. “{nudging(small)}”"
     :restack(cover, past) => "Grandmother says, “One move will do it. {passing(cover, past)}”"
     :reorder(cover, past) => "Grandmother says, “Only the order is wrong. {passing(cover, past)}”"
   }
@@ -37,6 +39,21 @@ fn words(hint: Hint) -> Text {
 fn passing(cover: Int, past: Int) -> Text {
   outermost = game.settled.layers.last_where(laid => laid.cover == cover or laid.cover == past)
   "{name(cover)} goes just {if outermost?.cover == cover { "under" } else { "over" }} {name(past)}."
+}
+
+fn nudging(small: Nudge) -> Text {
+  (verb, way, key) = nudge_words(small.key)
+  presses = Int(small.presses).with_noun("press", "presses")
+  "{verb} {name(small.cover)} {way}, to the green line. That’s {presses} of {key}."
+}
+
+table nudge_words(key: Key) -> (Str, Str, Str) {
+  :left       => ("Move", "round to the left", "Left")
+  :right      => ("Move", "round to the right", "Right")
+  :up         => ("Move", "toward the peak", "Up")
+  :down       => ("Move", "toward the hem", "Down")
+  :ease_left  => ("Turn", "a little to the left", "Shift+Q")
+  :ease_right => ("Turn", "a little to the right", "Shift+E")
 }
 
 fn name(cover: Int) -> Text { game.kit.covers[cover].name }
