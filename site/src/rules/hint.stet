@@ -1,6 +1,7 @@
 // Grandmother's advice. She starts from the player's tent, and only turns to the camp's known
 // answer when neither a new order nor a nudge would make it dry.
 import ./camp { Kit }
+import ./fit
 import ./footprint
 import ./layout { Laid, Layout, Pose }
 import ./nudge { Nudge }
@@ -21,7 +22,7 @@ const near_enough = 18.0
 
 pub fn next(kit: Kit, layout: Layout) -> Hint {
   claim (result == :none_needed) == tent.sheds_rain(layout, kit.shapes())
-  claim if result is :place(laid) { is_toward(kit.answer, layout, laid) }
+  claim if result is :place(laid) { is_toward(fit.best(kit.answer, layout), layout, laid) }
 
   find(kit, layout) else panic("every camp's answer is dry")
 }
@@ -31,7 +32,7 @@ fn find(kit: Kit, layout: Layout) -> Hint? {
   claim if tent.sheds_rain(kit.answer, kit.shapes()) { result is not none }
 
   claim (result == some(:none_needed)) == tent.sheds_rain(layout, kit.shapes())
-  claim if result is some(:place(laid)) { is_toward(kit.answer, layout, laid) }
+  claim if result is some(:place(laid)) { is_toward(fit.best(kit.answer, layout), layout, laid) }
 
   if tent.is_dry(layout, kit.shapes()) { return Hint.none_needed }
   misordered(kit, layout) else nudged(kit, layout) else toward_answer(kit, layout)
@@ -86,21 +87,22 @@ fn misordered(kit: Kit, layout: Layout) -> Hint? {
 fn nudged(kit: Kit, layout: Layout) -> Hint? { Hint.nudge(try nudge.find(layout, kit.shapes())) }
 
 fn toward_answer(kit: Kit, layout: Layout) -> Hint? {
-  far_out(kit, layout) else furthest_out(kit, layout)
+  answer = fit.best(kit.answer, layout)
+  far_out(kit, answer, layout) else furthest_out(kit, answer, layout)
 }
 
-fn far_out(kit: Kit, layout: Layout) -> Hint? {
-  Hint.place(try kit.answer.layers.first_where(wanted => {
+fn far_out(kit: Kit, answer: Layout, layout: Layout) -> Hint? {
+  Hint.place(try answer.layers.first_where(wanted => {
     pose = layout.pose_of(wanted.cover) else return true
     pose != wanted.pose and distance_from_line(kit, wanted, pose) > near_enough
   }))
 }
 
 // No hand is exact, so she points at the worst of the covers that aren't quite right.
-fn furthest_out(kit: Kit, layout: Layout) -> Hint? {
-  proved require every laid in kit.answer.layers { layout.has(laid.cover) }
+fn furthest_out(kit: Kit, answer: Layout, layout: Layout) -> Hint? {
+  proved require every laid in answer.layers { layout.has(laid.cover) }
 
-  inexact = kit.answer.layers.filter(wanted => layout.pose_of(wanted.cover) != wanted.pose)
+  inexact = answer.layers.filter(wanted => layout.pose_of(wanted.cover) != wanted.pose)
   Hint.place(try inexact.max_by(wanted => {
     distance_from_line(kit, wanted, layout.pose_of(wanted.cover) else never)
   }))

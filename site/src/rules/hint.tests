@@ -1,6 +1,7 @@
-import random
+import random { Rng }
 import ./camp { Camp }
 import ./cone
+import ./overlap
 import ./shape { Shape }
 import ./shower { Shower }
 
@@ -46,7 +47,7 @@ test "covers that are nearly right are put right at last, with a spare one among
   layout.lay(worst.cover, worst.pose.shifted(2, 17))
   layout.lay(9, Pose { bearing: 1365, depth: 400, turn: 0 })
   layout.restack(9, each(0..10))
-  expect far_out(kit, layout) is none
+  expect far_out(kit, kit.answer, layout) is none
   expect toward_answer(kit, layout) == Hint.place(worst)
   expect ends_dry(kit, layout)
 }
@@ -184,4 +185,80 @@ test "a nudge's green line is where its presses take the cover" {
   layout.lay(silver.cover, silver.pose.shifted(0, -42))
   expect next(kit, layout).green_line(layout)
     == Laid { ..silver, pose: silver.pose.shifted(0, -24) }
+}
+
+test "a cover that's taken off is put back in its gap, wherever the tent stands" {
+  kit = Camp.polar_night.kit()
+  rust = cover_named(kit, "Rust hide")
+  var layout = moved_round(kit)
+  layout.take_off(rust)
+  next(kit, layout).follow(edit layout)
+  expect layout == moved_round(kit) and next(kit, layout) == :none_needed
+}
+
+test "on an empty tent she begins with her answer's first cover, where it has always been" {
+  brown = Laid { cover: 1, pose: Pose { bearing: 68, depth: 379, turn: 40 } }
+  expect next(Camp.polar_night.kit(), Layout()) == :place(brown)
+}
+
+// Covers from all over, from one place round the tent, or from two that fit about as well.
+fn untidy_tent(kit: Kit, edit rng: Rng) -> Layout {
+  shifts = [rng.below(1800), rng.below(1800)][..=rng.below(2)].map(shift => shift)
+  slip = [1, 12, 30, 400][rng.below(4)]
+  var layers = List<Laid>()
+  for cover in 0..kit.covers.size {
+    if rng.chance(0.1) { continue }
+    pose = (kit.answer.pose_of(cover) else Pose { bearing: 0, depth: 200, turn: 0 }).shifted(
+      shifts[rng.below(shifts.size)],
+      0,
+    )
+    layers.push(Laid { cover, pose: slipped(pose, slip, edit rng) })
+  }
+
+  if rng.chance(0.5) { rng.shuffle(edit layers) }
+  Layout.of(layers)
+}
+
+// Leaves a cover up to about so many pixels out, each way.
+fn slipped(pose: Pose, pixels: Int, edit rng: Rng) -> Pose {
+  [round, down, turn] = List.filled_by(3, _ => rng.below(2 * pixels + 1) - pixels) else never
+  pose.shifted(2 * round, down).turned(turn / 3)
+}
+
+// One press of Lift over or Tuck under, or if that's disabled, a drag in the list.
+fn press_toward(kit: Kit, cover: Int, past: Int, edit layout: Layout) {
+  (from, to) = (layout.layer_of(cover) else never, layout.layer_of(past) else never)
+  pressed = if to > from {
+    overlap.next_outside(kit.runs(layout), from, layout.layers.size)
+  } else {
+    overlap.next_inside(kit.runs(layout), from)
+  }
+
+  layout.restack(cover, pressed else to)
+}
+
+// This player reads her afresh after every press, and never drags a cover just onto its line.
+fn moves_by_hand(kit: Kit, take start: Layout, edit rng: Rng) -> Int? {
+  var layout = start, seen = List<Layout>()
+  for moves in 0..100 {
+    if seen.has(layout) { return none }
+    seen.push(layout)
+    match next(kit, layout) {
+      :none_needed => return moves
+      :restack(cover, past) | :reorder(cover, past) => press_toward(kit, cover, past, edit layout)
+      :nudge(small) => layout = Nudge { ..small, presses: 1 }.made(layout)
+      :place(laid) => layout.lay(laid.cover, slipped(laid.pose, 3, edit rng))
+    }
+  }
+
+  none
+}
+
+test "from an untidy tent, following her never goes in circles, by hand or not" {
+  set_time_limit(120s)
+  kit = each(Camp.all).kit()
+  var rng = random.new(each(0..6))
+  start = untidy_tent(kit, edit rng)
+  expect ends_dry(kit, start)
+  expect moves_by_hand(kit, start, edit rng) is not none
 }
