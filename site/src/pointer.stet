@@ -14,6 +14,7 @@ const slack = 4.0
 
 var dragging_id = 0
 var pressed_at = vec2(0.0, 0.0)
+var pressed_on_board: Point? = none
 
 // The part of a degree that the wheel has turned, and the cover hasn't yet.
 var wheel_left_over = 0.0
@@ -30,14 +31,17 @@ pub fn press_board(event: PointerEvent) {
   point = board.point_at(event.x, event.y, event.width)
   found =
     on_handle(point, reach_of(event)) else Hand.on_cover(game.layout, game.kit.shapes(), point)
+  @pressed_on_board = point
   @dragged_to = none
   if found is some(hand) { begin(hand, event) } else { game.choose(none) }
 }
 
 // A click on a leak's number opens it. A drag that begins there moves the cover beneath.
-pub fn click_board(event: PointerEvent, sight: water.Sight) {
+pub fn release_board(event: PointerEvent, sight: water.Sight) {
+  release(event)
+  if game.held is not none { return }
+  point = @pressed_on_board.take() else return
   if not weather.is_raining or @dragged_to is not none { return }
-  point = board.point_at(event.x, event.y, event.width)
   if water.leak_at(point, reach_of(event), weather.markers, sight) is some(at) {
     inspection.open(at)
   }

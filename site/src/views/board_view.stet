@@ -35,9 +35,8 @@ pub view Board() {
     on.mount={@canvas.watch(element)}
     on.pointerdown={pointer.press_board(event)}
     on.pointermove={pointer.move(event)}
-    on.pointerup={pointer.release(event)}
+    on.pointerup={pointer.release_board(event, picture.sight(:unrolled, @canvas.boldness))}
     on.pointercancel={pointer.cancel(event)}
-    on.click={pointer.click_board(event, picture.sight(:unrolled, @canvas.boldness))}
   ></canvas>
 }
 
