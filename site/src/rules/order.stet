@@ -17,14 +17,28 @@ fn Stage.first(layer_count: Size) -> Stage {
 fn Stage.then(self, runs: [Run], layer: Int) -> Stage {
   Stage {
     left: @left.filter(other => other != layer),
-    reach: List.filled_by(run_count, index => first_gap(runs[index], [layer], @reach[index])),
+    reach: List.filled_by(
+      run_count,
+      at => first_gap(runs[at], @reach[at], other => other == layer),
+    ),
   }
 }
 
-// The first step, going down from `from`, that none of these layers is on.
-fn first_gap(run: Run, layers: [Int], from: Int) -> Int {
+// As if the layers outside had taken the water as far as they go between them.
+fn Stage.at_best(self, runs: [Run]) -> Stage {
+  Stage {
+    left: @left,
+    reach: List.filled_by(
+      run_count,
+      at => first_gap(runs[at], @reach[at], layer => not @left.has(layer)),
+    ),
+  }
+}
+
+// The first step, going down from `from`, that has no layer that counts.
+fn first_gap(run: Run, from: Int, counts: fn(Int) -> Bool) -> Int {
   var step = from
-  while run.spans.first_where(span => span.from <= step < span.to and layers.has(span.layer))
+  while run.spans.first_where(span => span.from <= step < span.to and counts(span.layer))
       is some(span) {
     step = span.to
   }
@@ -32,22 +46,50 @@ fn first_gap(run: Run, layers: [Int], from: Int) -> Int {
   step
 }
 
-// Whether the layers that are left can take the water to the ground, in some order. Covers that
-// don't overlap come to the same stage whichever goes first, so each answer is kept in `known`.
-fn can_finish(runs: [Run], stage: Stage, edit known: Map<Stage, Bool>) -> Bool {
+// What has been found out so far, by the layers that were left.
+type Known = Map<List<Int>, List<Finding>>
+data Finding { reach: List<Int>, can_finish: Bool }
+
+// It never does harm for the water to have been brought further.
+fn Finding.settles(self, reach: [Int]) -> Bool {
+  if @can_finish { is_as_far(reach, @reach) } else { is_as_far(@reach, reach) }
+}
+
+fn is_as_far(reach: [Int], other: [Int]) -> Bool {
+  for index in 0..run_count {
+    if reach[index] < other[index] { return false }
+  }
+
+  true
+}
+
+// Whether the layers that are left can take the water to the ground, in some order.
+fn can_finish(runs: [Run], stage: Stage, edit known: Known) -> Bool {
+  if known.get(stage.left)?.first_where(finding => finding.settles(stage.reach)) is some(finding) {
+    return finding.can_finish
+  }
+
   for index, run in runs {
-    if first_gap(run, stage.left, stage.reach[index]) < step_count { return false }
+    if first_gap(run, stage.reach[index], layer => stage.left.has(layer)) < step_count {
+      return false
+    }
   }
 
   if stage.left.is_empty() { return true }
-  if known.get(stage) is some(answer) { return answer }
+
+  // The order of the layers outside is seldom what's wrong, so try to rule out all of them at once.
+  if not known.has(stage.left) {
+    known[stage.left] = []
+    if not can_finish(runs, stage.at_best(runs), edit known) { return false }
+  }
+
   var is_possible = false
   for layer in stage.left {
     is_possible = can_finish(runs, stage.then(runs, layer), edit known)
     if is_possible { break }
   }
 
-  known[stage] = is_possible
+  known.get_or_insert(stage.left, []).push(Finding { reach: stage.reach, can_finish: is_possible })
   is_possible
 }
 
@@ -60,7 +102,7 @@ pub data Restack { from: Int, to: Int }
 //
 // Of equally good moves it's the shortest, so making part of one never leads back again.
 pub fn best_restack(runs: [Run], layer_count: Size) -> Restack? {
-  var known = Map<Stage, Bool>()
+  var known = Known()
   if not can_finish(runs, Stage.first(layer_count), edit known) { return none }
 
   var best: Restack? = none, most = -1
@@ -95,7 +137,7 @@ fn Restack.order(self, layer_count: Size) -> List<Int> {
 }
 
 // How many of an order's outer layers some dry order has too.
-fn layers_settled(runs: [Run], order: [Int], edit known: Map<Stage, Bool>) -> Int {
+fn layers_settled(runs: [Run], order: [Int], edit known: Known) -> Int {
   var stage = Stage.first(order.size)
   for settled, layer in order.reversed() {
     stage = stage.then(runs, layer)

@@ -1,5 +1,7 @@
 import random
+import ./camp { Camp }
 import ./drip { Span }
+import ./layout { Laid, Layout, Pose }
 
 // Each cover has its pieces on each of a few runs, and the first cover is the innermost.
 fn runs_of(covers: [List<(Int, Int, Int)>], order: [Int]) -> List<Run> {
@@ -80,4 +82,22 @@ test "three covers that each have to go over the next have no dry order" {
 test "a cover can't take water both to a patch and from it" {
   whole = [(1, 0, 120), (2, 0, 120)]
   expect advised([whole + [(0, 0, 50), (0, 60, 120)], [(0, 40, 70)]], [0, 1]) is none
+}
+
+// This tent was bred to be slow. A browser gets through about ten findings in a millisecond.
+test "ten covers whose only fault is deep inside are given up on quickly" {
+  rows: List<(Int, cone.Bearing, layout.Depth, layout.Turn)> = [
+    (4, 1158, 319, 115), (8, 1581, 325, 221), (2, 384, 314, 70), (0, 1528, 296, 101),
+    (1, 32, 306, 177), (5, 1503, 289, 112), (9, 1363, 183, 48), (3, 792, 336, 106),
+    (7, 1047, 133, 33), (6, 220, 155, 344),
+  ]
+
+  runs = Camp.polar_night.kit().runs(Layout.of(rows.map(((cover, bearing, depth, turn)) => Laid {
+    cover,
+    pose: Pose { bearing, depth, turn },
+  })))
+
+  var known = Known()
+  expect not can_finish(runs, Stage.first(10), edit known)
+  expect 0 < known.values().sum(findings => findings.size) < 1000
 }
