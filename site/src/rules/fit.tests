@@ -1,4 +1,13 @@
 import ./camp { Camp }
+import ./tent
+
+test "every camp's answer is dry at every place that it can be moved to" {
+  set_time_limit(120s)
+  kit = each(Camp.all).kit()
+  for shift in 0..run_count {
+    expect tent.is_dry(moved_round(kit.answer, shift), kit.shapes())
+  }
+}
 
 test "on an empty tent the answer stays where it is" {
   answer = each(Camp.all).kit().answer

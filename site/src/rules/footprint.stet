@@ -71,7 +71,7 @@ pub fn run_at(layout: Layout, shapes: [Shape], index: RunIndex) -> Run {
 }
 
 fn dressed(index: RunIndex, layout: Layout, shapes: [Shape], placed: [Shape]) -> Run {
-  proved require layout.fits(shapes.size) and placed == all_hung(layout, shapes)
+  proved require layout.fits(shapes.size) and identical(placed, all_hung(layout, shapes))
   claim is_dressed(result, index, layout.layers, shapes)
 
   var run = Run { spans: [] }

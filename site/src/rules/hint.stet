@@ -21,26 +21,58 @@ pub type Hint =
 const near_enough = 18.0
 
 pub fn next(kit: Kit, layout: Layout) -> Hint {
-  claim (result == :none_needed) == tent.sheds_rain(layout, kit.shapes())
-  claim if result is :place(laid) { is_toward(fit.best(kit.answer, layout), layout, laid) }
+  claim is_right(result, kit, layout)
 
   find(kit, layout) else panic("every camp's answer is dry")
 }
 
-// Grandmother always has something to say, so long as her own answer is dry.
+// Grandmother always has something to say, so long as her answer is dry where she has put it.
 fn find(kit: Kit, layout: Layout) -> Hint? {
-  claim if tent.sheds_rain(kit.answer, kit.shapes()) { result is not none }
-
-  claim (result == some(:none_needed)) == tent.sheds_rain(layout, kit.shapes())
-  claim if result is some(:place(laid)) { is_toward(fit.best(kit.answer, layout), layout, laid) }
+  claim if tent.sheds_rain(fit.best(kit.answer, layout), kit.shapes()) { result is not none }
+  claim if result is some(hint) { is_right(hint, kit, layout) }
 
   if tent.is_dry(layout, kit.shapes()) { return Hint.none_needed }
   misordered(kit, layout) else nudged(kit, layout) else toward_answer(kit, layout)
 }
 
-// The answer has this cover in this place, and the layout hasn't.
-spec fn is_toward(answer: Layout, layout: Layout, laid: Laid) -> Bool {
-  answer.layers.has(laid) and layout.pose_of(laid.cover) != laid.pose
+// What has to be true of a tent for her to give it a hint.
+spec fn is_right(hint: Hint, kit: Kit, layout: Layout) -> Bool {
+  shapes = kit.shapes()
+  (hint == :none_needed) == tent.sheds_rain(layout, shapes) and match hint {
+    :none_needed => true
+    :restack(cover, past) | :reorder(cover, past) => (layout.is_under(cover, past)
+        or layout.is_under(past, cover))
+      and (hint is :restack(_, _)) == tent.sheds_rain(hint.followed(layout), shapes)
+    :nudge(small) => not tent.has_dry_order(layout, shapes)
+      and nudge.is_enough(small, layout, shapes)
+      and every other: Nudge {
+        if nudge.is_enough(other, layout, shapes) { small.presses <= other.presses }
+      }
+    :place(laid) => not tent.has_dry_order(layout, shapes)
+      and (every other: Nudge { not nudge.is_enough(other, layout, shapes) })
+      and fit.best(kit.answer, layout).layers.has(laid)
+      and layout.pose_of(laid.cover) != laid.pose
+  }
+}
+
+// If some order of the covers is dry as they lie, she never slides, turns, adds or removes one.
+pub proof fn good_covers_are_left_alone(kit: Kit, layout: Layout, dry: Layout, hint: Hint) {
+  require is_right(hint, kit, layout)
+  require tent.is_drawn_from(dry, layout) and tent.sheds_rain(dry, kit.shapes())
+  claim every cover: Int {
+    hint.followed(layout).pose_of(cover) == layout.pose_of(cover)
+  }
+}
+
+// She can't go on pointing at places for ever, though her answer may move round as the tent
+// changes.
+pub proof fn pointing_comes_to_an_end(kit: Kit, layout: Layout, laid: Laid) {
+  require is_right(:place(laid), kit, layout)
+  claim 0
+    <= fit.distance(kit.answer, Hint.place(laid).followed(layout))
+    < fit.distance(kit.answer, layout)
+
+  fit.placing_comes_nearer(kit.answer, layout, Hint.place(laid).followed(layout), laid)
 }
 
 pub fn Hint.follow(self, edit layout: Layout) {
@@ -48,9 +80,14 @@ pub fn Hint.follow(self, edit layout: Layout) {
     :none_needed => layout == old layout
     :nudge(small) => layout == small.made(old layout)
     :place(laid) => layout.pose_of(laid.cover) == laid.pose
-    :restack(cover, past) | :reorder(cover, past) => (if old layout.is_under(past, cover) {
-      layout.is_under(cover, past)
-    }) and (if old layout.is_under(cover, past) { layout.is_under(past, cover) })
+    :restack(cover, past) | :reorder(cover, past) => not (old layout).has(cover)
+      or not (old layout).has(past)
+      or layout.layer_of(cover) == old layout.layer_of(past)
+  }
+
+  claim if self is :restack(cover, past) | :reorder(cover, past)
+      and old layout.is_under(past, cover) {
+    layout.is_under(cover, past)
   }
 
   match self {
@@ -63,6 +100,12 @@ pub fn Hint.follow(self, edit layout: Layout) {
   }
 }
 
+fn Hint.followed(self, layout: Layout) -> Layout {
+  var after = copy layout
+  @follow(edit after)
+  after
+}
+
 // The cover that's to be moved, and where its green line is drawn.
 pub fn Hint.green_line(self, layout: Layout) -> Laid? {
   match self {
@@ -73,11 +116,27 @@ pub fn Hint.green_line(self, layout: Layout) -> Laid? {
 }
 
 fn misordered(kit: Kit, layout: Layout) -> Hint? {
-  move = try order.best_restack(kit.runs(layout), layout.layers.size)
+  require layout.fits(kit.covers.size)
+  proved require not tent.sheds_rain(layout, kit.shapes())
+  claim if result is some(hint) {
+    is_right(hint, kit, layout)
+  } else {
+    not tent.has_dry_order(layout, kit.shapes())
+  }
+
+  runs = kit.runs(layout)
+  prove every dry: Layout {
+    if tent.is_drawn_from(dry, layout) and tent.sheds_rain(dry, kit.shapes()) {
+      layout.layers.size > 1
+        and any rank: List<Int> { order.is_dry_by(runs, rank, layout.layers.size) }
+    }
+  } by {
+    tent.a_dry_order_shows_in_the_runs(dry, layout, kit.shapes(), runs)
+  }
+
+  move = try order.best_restack(runs, layout.layers.size)
   (cover, past) = (layout.layers[move.from].cover, layout.layers[move.to].cover)
-  var after = copy layout
-  Hint.restack(cover, past).follow(edit after)
-  if tent.is_dry(after, kit.shapes()) {
+  if tent.is_dry(Hint.restack(cover, past).followed(layout), kit.shapes()) {
     Hint.restack(cover, past)
   } else {
     Hint.reorder(cover, past)

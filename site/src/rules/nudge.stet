@@ -34,18 +34,59 @@ pub fn Nudge.made(self, layout: Layout) -> Layout {
 
 // A nudge that makes a tent dry, with the fewest presses.
 pub fn find(layout: Layout, shapes: [Shape]) -> Nudge? {
+  require layout.fits(shapes.size)
+  claim if result is some(found) { is_enough(found, layout, shapes) }
+  claim every nudge: Nudge {
+    if is_enough(nudge, layout, shapes) { result is some(found) and found.presses <= nudge.presses }
+  }
+
   // Most nudges leave a run wet that was wet after some other, and one run is quick to try.
   var suspects = List<RunIndex>()
-  for presses in 1..=5 {
-    for laid in layout.layers {
-      for key in Key.all {
-        nudge = Nudge { cover: laid.cover, key, presses }
-        after = nudge.made(layout)
-        if suspects.any(index => tent.is_wet_on(after, shapes, index)) { continue }
-        suspects.push(tent.first_wet_run(after, shapes) else return nudge)
-      }
-    }
+  nudges = fewest_first(layout)
+  for at, nudge in nudges {
+    invariant every tried in nudges[..at] { not is_enough(tried, layout, shapes) }
+
+    after = nudge.made(layout)
+    if suspects.any(index => tent.is_wet_on(after, shapes, index)) { continue }
+    suspects.push(tent.first_wet_run(after, shapes) else return nudge)
   }
 
   none
+}
+
+fn fewest_first(layout: Layout) -> List<Nudge> {
+  claim every nudge: Nudge { result.has(nudge) == layout.has(nudge.cover) }
+  claim every later in 0..result.size {
+    every earlier in 0..later { result[earlier].presses <= result[later].presses }
+  }
+
+  var nudges = List<Nudge>()
+  for at, laid in layout.layers {
+    invariant every nudge: Nudge {
+      nudges.has(nudge) == any passed in layout.layers[..at] { passed.cover == nudge.cover }
+    }
+
+    nudges.append(nudges_of(laid.cover))
+  }
+
+  nudges.sorted_by(nudge => nudge.presses)
+}
+
+fn nudges_of(cover: Int) -> List<Nudge> {
+  claim every nudge: Nudge { result.has(nudge) == (nudge.cover == cover) }
+
+  var nudges = List<Nudge>()
+  for at, key in Key.all {
+    invariant every nudge: Nudge {
+      nudges.has(nudge) == (nudge.cover == cover and Int(nudge.key) < at)
+    }
+
+    for presses in 1..=5 { nudges.push(Nudge { cover, key, presses }) }
+  }
+
+  nudges
+}
+
+pub spec fn is_enough(nudge: Nudge, layout: Layout, shapes: [Shape]) -> Bool {
+  layout.has(nudge.cover) and tent.sheds_rain(nudge.made(layout), shapes)
 }

@@ -2,7 +2,7 @@
 import ./cone { RunIndex, Spot, step_count }
 import ./drip { Span }
 import ./footprint { lies_on }
-import ./layout { Laid, Layout }
+import ./layout { Layout }
 import ./shape { Shape }
 import ./shower { Shower }
 import ./trails { Course }
@@ -11,6 +11,12 @@ import ./trails { Course }
 pub data Strip { layer: Int, cover: Int, pieces: List<Span> }
 
 pub fn Strip.has(self, step: Int) -> Bool { @pieces.any(piece => piece.from <= step < piece.to) }
+
+fn Strip.is_on_tent(self) -> Bool {
+  claim result == any step in 0..step_count { @has(step) }
+
+  @pieces.any(piece => max(piece.from, 0) < step_count and @has(max(piece.from, 0)))
+}
 
 // The covers on a run, outermost first.
 pub fn strips(shower: Shower, layout: Layout, run: RunIndex) -> List<Strip> {
@@ -39,14 +45,38 @@ pub fn strips(shower: Shower, layout: Layout, run: RunIndex) -> List<Strip> {
   for layer, laid in reverse layout.layers {
     pieces = shower.runs[run].spans.filter(span => span.layer == layer)
     strip = Strip { layer, cover: laid.cover, pieces }
-    if pieces.any(piece => max(piece.from, 0) < min(piece.to, step_count)) { found.push(strip) }
+    if strip.is_on_tent() { found.push(strip) }
   }
 
   found
 }
 
+// A cover is shown at just those steps of the line where it lies.
+pub proof fn the_strips_are_the_covers(
+  layout: Layout,
+  shapes: [Shape],
+  shower: Shower,
+  spot: Spot,
+) {
+  require layout.fits(shapes.size) and shower.runs == footprint.runs(layout, shapes)
+  claim every laid in layout.layers {
+    lies_on(laid, shapes, spot.run, spot.step) == any strip in strips(shower, layout, spot.run) {
+      strip.cover == laid.cover and strip.has(spot.step)
+    }
+  }
+}
+
 // The covers that lie over a spot, outermost first.
 pub fn covers_over(shower: Shower, layout: Layout, spot: Spot) -> List<Int> {
+  claim every layer, laid in layout.layers {
+    result.has(laid.cover) == shower.runs[spot.run].has(layer, spot.step)
+  }
+
+  claim every cover in result { layout.has(cover) }
+  claim every inner in 0..result.size {
+    every outer in 0..inner { layout.is_under(result[inner], result[outer]) }
+  }
+
   strips(shower, layout, spot.run).filter(strip => strip.has(spot.step)).map(strip => strip.cover)
 }
 

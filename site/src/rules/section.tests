@@ -1,5 +1,5 @@
 import ./camp { Camp }
-import ./layout { Pose }
+import ./layout { Laid, Pose }
 
 test "a cut through the hurried pitch has the covers on its line, and the drip that gets in" {
   kit = Camp.hurried.kit()

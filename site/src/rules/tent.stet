@@ -3,6 +3,7 @@ import ./cone { RunIndex, Spot, run_count, step_count }
 import ./drip { Run }
 import ./footprint { is_dressed, lies_on }
 import ./layout { Laid, Layout }
+import ./order
 import ./shape { Shape }
 import ./shower { Leak, Shower, every_leak_has_its_cause, is_moved, leaks_follow_the_water }
 
@@ -91,6 +92,41 @@ pub proof fn spare_covers_do_no_harm(fewer: Layout, more: Layout, shapes: [Shape
       if is_way_down(fewer, shapes, index, way) { is_way_down(more, shapes, index, way) }
     }
   }
+}
+
+// Some of the covers, or all of them, would be dry in some order, just as they lie.
+pub spec fn has_dry_order(layout: Layout, shapes: [Shape]) -> Bool {
+  any dry: Layout { is_drawn_from(dry, layout) and sheds_rain(dry, shapes) }
+}
+
+pub spec fn is_drawn_from(some_covers: Layout, layout: Layout) -> Bool {
+  every laid in some_covers.layers { layout.layers.has(laid) }
+}
+
+// The search for an order, which only sees the runs, has every dry order to find.
+pub proof fn a_dry_order_shows_in_the_runs(
+  dry: Layout,
+  layout: Layout,
+  shapes: [Shape],
+  runs: [Run],
+) {
+  require layout.fits(shapes.size) and is_drawn_from(dry, layout) and sheds_rain(dry, shapes)
+  require runs.size == run_count
+    and every index in 0..run_count { is_dressed(runs[index], index, layout.layers, shapes) }
+  claim any rank: List<Int> { order.is_dry_by(runs, rank, layout.layers.size) }
+  claim layout.layers.size > 1 or sheds_rain(layout, shapes)
+
+  spec rank = layout.layers.map(laid => dry.layer_of(laid.cover) else 0)
+  prove every index in 0..run_count {
+    every way: List<Laid> {
+      if is_way_down(dry, shapes, index, way) {
+        order.is_way(runs[index], rank, way.map(laid => layout.layer_of(laid.cover) else 0))
+      }
+    }
+  }
+
+  prove order.is_dry_by(runs, rank, layout.layers.size)
+  if layout.layers.size <= 1 { spare_covers_do_no_harm(dry, layout, shapes) }
 }
 
 proof fn water_finds_any_way_down(layout: Layout, shapes: [Shape], index: RunIndex, run: Run) {
