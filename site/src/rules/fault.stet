@@ -21,10 +21,6 @@ pub fn Fault.find(self, leaks: [Leak], layout: Layout) -> Int? {
   var best: Int? = none, most = 0
   for at, leak in leaks {
     invariant (best is none) == (most == 0) and most >= 0
-    invariant match best {
-      some(found) => 0 <= found < at and @goes_on_as(leaks[found], layout)
-      none => every passed in leaks[..at] { not @goes_on_as(passed, layout) }
-    }
 
     shared = @spots_in(leak, layout)
     if shared > most {

@@ -156,6 +156,19 @@ test "a tent that's one tuck from dry gets that tuck, wherever it stands" {
   expect tent.is_dry(layout, kit.shapes()) and lie_alike(layout, moved_round(kit))
 }
 
+fn is_one_restack_from_dry(kit: Kit, layout: Layout) -> Bool {
+  layout.layers.any(laid => List.filled_by(layout.layers.size, layer => layer).any(layer => {
+    var tried = copy layout
+    tried.restack(laid.cover, layer)
+    tent.is_dry(tried, kit.shapes())
+  }))
+}
+
+test "no one restack is enough for the hurried pitch, and she says that only its order is wrong" {
+  kit = Camp.hurried.kit()
+  expect not is_one_restack_from_dry(kit, kit.start) and next(kit, kit.start) is :reorder(_, _)
+}
+
 test "a shuffled answer is only restacked, in fewer moves than it has covers" {
   set_time_limit(120s)
   kit = each(Camp.all).kit()
@@ -170,6 +183,7 @@ test "a shuffled answer is only restacked, in fewer moves than it has covers" {
   for _ in 1..layers.size {
     hint = next(kit, layout)
     if hint == :none_needed { break }
+    expect (hint is :restack(_, _)) == is_one_restack_from_dry(kit, layout)
     hint.follow(edit layout)
     expect lie_alike(layout, Layout.of(layers))
     expect (hint is :restack(_, _)) == tent.is_dry(layout, kit.shapes())

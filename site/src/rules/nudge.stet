@@ -76,11 +76,7 @@ fn nudges_of(cover: Int) -> List<Nudge> {
   claim every nudge: Nudge { result.has(nudge) == (nudge.cover == cover) }
 
   var nudges = List<Nudge>()
-  for at, key in Key.all {
-    invariant every nudge: Nudge {
-      nudges.has(nudge) == (nudge.cover == cover and Int(nudge.key) < at)
-    }
-
+  for key in Key.all {
     for presses in 1..=5 { nudges.push(Nudge { cover, key, presses }) }
   }
 

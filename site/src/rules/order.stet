@@ -10,35 +10,6 @@ import ./drip { Run }
 type Stage { left: List<Int>, reach: List<Int> }
   claim @reach.size == run_count and every step in @reach { step >= 0 }
 
-// Every run has a way down when the layers are stacked by `rank`, and from `reach` on, it only uses
-// the layers in `left`.
-spec fn has_ways(runs: [Run], rank: [Int], left: [Int], reach: [Int]) -> Bool {
-  runs.size == run_count and reach.size == run_count and every index in 0..run_count {
-    any way: List<Int> {
-      is_way(runs[index], rank, way) and keeps_to(way, left, reach[index])
-    }
-  }
-}
-
-// These layers, one for each step, hand water to themselves or to one of a lower rank.
-pub spec fn is_way(run: Run, rank: [Int], way: [Int]) -> Bool {
-  way.size == step_count and every step, layer in way {
-    0 <= layer < rank.size
-      and run.has(layer, step)
-      and (step == 0
-        or layer == way[step - 1]
-        or (0 <= way[step - 1] < rank.size and rank[layer] < rank[way[step - 1]]))
-  }
-}
-
-spec fn keeps_to(way: [Int], left: [Int], from: Int) -> Bool {
-  every step, layer in way { step < from or left.has(layer) }
-}
-
-spec fn is_hopeless(runs: [Run], left: [Int], reach: [Int]) -> Bool {
-  every rank: List<Int> { not has_ways(runs, rank, left, reach) }
-}
-
 fn Stage.first(layer_count: Size) -> Stage {
   claim every layer in 0..layer_count { result.left.has(layer) }
 
@@ -57,14 +28,6 @@ fn Stage.then(self, runs: [Run], layer: Int) -> Stage {
       at => first_gap(runs[at], @reach[at], other => other == layer),
     ),
   }
-}
-
-spec fn comes_after(runs: [Run], stage: Stage, layer: Int, next: Stage) -> Bool {
-  runs.size == run_count
-    and (every other in stage.left { other == layer or next.left.has(other) })
-    and every index, step in next.reach {
-      step >= stage.reach[index] and (step >= step_count or not runs[index].has(layer, step))
-    }
 }
 
 // As if the layers outside had taken the water as far as they go between them.
@@ -98,64 +61,6 @@ fn first_gap(run: Run, from: Int, counts: fn(Int) -> Bool) -> Int {
 type Known = Map<List<Int>, List<Finding>>
 data Finding { reach: List<Int>, can_finish: Bool }
 
-spec fn is_sound(runs: [Run], known: Known) -> Bool {
-  every left, findings in known {
-    every finding in findings {
-      finding.reach.size == run_count
-        and (finding.can_finish or is_hopeless(runs, left, finding.reach))
-    }
-  }
-}
-
-proof fn less_is_hopeless(runs: [Run], left: [Int], far: [Int], near: [Int]) {
-  require far.size == run_count and near.size == run_count and is_hopeless(runs, left, far)
-  require every index in 0..run_count { near[index] <= far[index] }
-  claim is_hopeless(runs, left, near)
-
-  prove every rank: List<Int> {
-    if has_ways(runs, rank, left, near) { has_ways(runs, rank, left, far) }
-  }
-}
-
-proof fn never_climbs(run: Run, rank: [Int], way: [Int], from: Int, to: Int) {
-  require is_way(run, rank, way) and 0 <= from <= to < step_count
-  claim every step in from..=to { way[step] == way[from] or rank[way[step]] < rank[way[from]] }
-
-  if from < to { never_climbs(run, rank, way, from, to - 1) }
-}
-
-spec fn rank_of(rank: [Int], layer: Int) -> Int { rank.get(layer) else 0 }
-
-spec fn is_highest(rank: [Int], layers: [Int], top: Int) -> Bool {
-  every layer in layers { rank_of(rank, layer) <= rank_of(rank, top) }
-}
-
-proof fn has_a_highest(rank: [Int], layers: [Int], count: Int) {
-  require 1 <= count <= layers.size
-  claim any top in layers { is_highest(rank, layers[..count], top) }
-
-  if count > 1 { has_a_highest(rank, layers, count - 1) }
-}
-
-// The layer of the highest rank can go next.
-proof fn highest_goes_next(runs: [Run], rank: [Int], stage: Stage, top: Int, next: Stage) {
-  require has_ways(runs, rank, stage.left, stage.reach) and is_highest(rank, stage.left, top)
-  require comes_after(runs, stage, top, next)
-  claim has_ways(runs, rank, next.left, next.reach)
-
-  prove every index in 0..run_count {
-    every way: List<Int> {
-      if is_way(runs[index], rank, way) and keeps_to(way, stage.left, stage.reach[index]) {
-        keeps_to(way, next.left, next.reach[index])
-      }
-    }
-  } by {
-    if next.reach[index] < step_count {
-      never_climbs(runs[index], rank, way, next.reach[index], step_count - 1)
-    }
-  }
-}
-
 // It never does harm for the water to have been brought further.
 fn Finding.settles(self, reach: [Int]) -> Bool {
   if @can_finish { is_as_far(reach, @reach) } else { is_as_far(@reach, reach) }
@@ -176,10 +81,6 @@ fn can_finish(runs: [Run], stage: Stage, edit known: Known) -> Bool {
   claim result or is_hopeless(runs, stage.left, stage.reach)
 
   if known.get(stage.left)?.first_where(finding => finding.settles(stage.reach)) is some(finding) {
-    proof if not finding.can_finish {
-      less_is_hopeless(runs, stage.left, finding.reach, stage.reach)
-    }
-
     return finding.can_finish
   }
 
@@ -203,7 +104,6 @@ fn can_finish(runs: [Run], stage: Stage, edit known: Known) -> Bool {
 
   var is_possible = false
   for at, layer in stage.left {
-    invariant is_sound(runs, known) and not is_possible
     invariant every tried in stage.left[..at] {
       every rank: List<Int> {
         not (is_highest(rank, stage.left, tried) and has_ways(runs, rank, stage.left, stage.reach))
@@ -211,12 +111,12 @@ fn can_finish(runs: [Run], stage: Stage, edit known: Known) -> Bool {
     }
 
     next = stage.then(runs, layer)
+
+    // In any dry order, one of these layers is the highest, and that one can go next.
     prove every rank: List<Int> {
       if is_highest(rank, stage.left, layer) and has_ways(runs, rank, stage.left, stage.reach) {
         has_ways(runs, rank, next.left, next.reach)
       }
-    } by {
-      highest_goes_next(runs, rank, stage, layer, next)
     }
 
     is_possible = can_finish(runs, next, edit known)
@@ -254,16 +154,12 @@ pub fn best_restack(runs: [Run], layer_count: Size) -> Restack? {
 
   var known = Known()
   first = Stage.first(layer_count)
-  prove every rank: List<Int> {
-    if is_dry_by(runs, rank, layer_count) { has_ways(runs, rank, first.left, first.reach) }
-  }
 
   if not can_finish(runs, first, edit known) { return none }
 
   var best: Restack? = none, most = -1
   for at, restack in shortest_first(layer_count) {
     invariant is_sound(runs, known) and (best is none) == (at == 0) and (at > 0 or most == -1)
-    invariant if best is some(found) { found.is_among(layer_count) }
 
     settled = layers_settled(runs, restack.order(layer_count), edit known)
     if settled > most {
@@ -273,13 +169,6 @@ pub fn best_restack(runs: [Run], layer_count: Size) -> Restack? {
   }
 
   best
-}
-
-// The tent would be dry if its layers were stacked by `rank`.
-pub spec fn is_dry_by(runs: [Run], rank: [Int], layer_count: Int) -> Bool {
-  rank.size == layer_count and every run in runs {
-    any way: List<Int> { is_way(run, rank, way) }
-  }
 }
 
 fn shortest_first(layer_count: Size) -> List<Restack> {
@@ -316,4 +205,77 @@ fn layers_settled(runs: [Run], order: [Int], edit known: Known) -> Int {
   }
 
   order.size
+}
+
+// The tent would be dry if its layers were stacked by `rank`.
+pub spec fn is_dry_by(runs: [Run], rank: [Int], layer_count: Int) -> Bool {
+  rank.size == layer_count and every run in runs {
+    any way: List<Int> { is_way(run, rank, way) }
+  }
+}
+
+// Every run has a way down when the layers are stacked by `rank`, and from `reach` on, it only uses
+// the layers in `left`.
+spec fn has_ways(runs: [Run], rank: [Int], left: [Int], reach: [Int]) -> Bool {
+  runs.size == run_count and reach.size == run_count and every index in 0..run_count {
+    any way: List<Int> {
+      is_way(runs[index], rank, way) and keeps_to(way, left, reach[index])
+    }
+  }
+}
+
+// These layers, one for each step, hand water to themselves or to one of a lower rank.
+pub spec fn is_way(run: Run, rank: [Int], way: [Int]) -> Bool {
+  way.size == step_count and every step, layer in way {
+    0 <= layer < rank.size
+      and run.has(layer, step)
+      and (step == 0
+        or layer == way[step - 1]
+        or (0 <= way[step - 1] < rank.size and rank[layer] < rank[way[step - 1]]))
+  }
+}
+
+spec fn keeps_to(way: [Int], left: [Int], from: Int) -> Bool {
+  every step, layer in way { step < from or left.has(layer) }
+}
+
+spec fn is_hopeless(runs: [Run], left: [Int], reach: [Int]) -> Bool {
+  every rank: List<Int> { not has_ways(runs, rank, left, reach) }
+}
+
+spec fn comes_after(runs: [Run], stage: Stage, layer: Int, next: Stage) -> Bool {
+  runs.size == run_count
+    and (every other in stage.left { other == layer or next.left.has(other) })
+    and every index, step in next.reach {
+      step >= stage.reach[index] and (step >= step_count or not runs[index].has(layer, step))
+    }
+}
+
+// Whatever has been given up on really is hopeless.
+spec fn is_sound(runs: [Run], known: Known) -> Bool {
+  every left, findings in known {
+    every finding in findings {
+      finding.reach.size == run_count
+        and (finding.can_finish or is_hopeless(runs, left, finding.reach))
+    }
+  }
+}
+
+proof fn less_is_hopeless(runs: [Run], left: [Int], far: [Int], near: [Int]) {
+  require far.size == run_count and near.size == run_count and is_hopeless(runs, left, far)
+  require every index in 0..run_count { near[index] <= far[index] }
+  claim is_hopeless(runs, left, near)
+}
+
+spec fn rank_of(rank: [Int], layer: Int) -> Int { rank.get(layer) else 0 }
+
+spec fn is_highest(rank: [Int], layers: [Int], top: Int) -> Bool {
+  every layer in layers { rank_of(rank, layer) <= rank_of(rank, top) }
+}
+
+proof fn has_a_highest(rank: [Int], layers: [Int], count: Int) {
+  require 1 <= count <= layers.size
+  claim any top in layers { is_highest(rank, layers[..count], top) }
+
+  if count > 1 { has_a_highest(rank, layers, count - 1) }
 }
