@@ -168,7 +168,7 @@ dialog.help p { color: var(--foreground) }
   #side-view { grid-template: "title close" "words words" "cut cut" / minmax(0, 1fr) auto; scroll-margin-top: 4.5rem }
   .sledge:not(:has(button)) { min-height: 0 }
 
-  /* The layers and the shower's button share a row, so that both are on the first screen. */
+  /* The layers and the shower's button share a row, so that both are near the board. */
   .layers, .report { flex: 1 1 40%; min-width: 0 }
   .layers { gap: 4px; padding: 8px 4px }
   .layers li { gap: 0; padding: 0 2px }

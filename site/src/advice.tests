@@ -111,14 +111,19 @@ test "a cover that's a few presses out is nudged back, by the keys or in one ste
   tab = open_moved_round(:river)
   tab.click("Silver bark")
   for _ in 0..7 { tab.press("up") }
+  tab.press("escape")
+
+  // This is past the hem, where only the likeness inside the green line is drawn.
+  expect color_at(tab, 340.0, 280.0).a == 0
   tab.click("Hint")
-  words = "Grandmother points. “Move Silver bark toward the hem, to the green line."
-  expect advice(tab) == "{words} That’s 3 presses of Down.”"
+  expect color_at(tab, 340.0, 280.0).a > 0
+  words = "Grandmother points. “Move Silver bark toward the hem:"
+  expect advice(tab) == "{words} 3 presses of Down.”"
   tab.click("Do it for me")
   expect advice(tab) == nod
   tab.click("Undo")
   for presses in ["3 presses", "2 presses", "1 press"] {
-    expect advice(tab) == "{words} That’s {presses} of Down.”"
+    expect advice(tab) == "{words} {presses} of Down.”"
     tab.press("down")
   }
 
@@ -137,8 +142,7 @@ test "the key that she names is the one that goes the way that she says" {
   tab.click("Olive canvas")
   for _ in 0..times { tab.press(mistake) }
   tab.click("Hint")
-  expect advice(tab)
-    == "Grandmother points. “Move Olive canvas {way}, to the green line. That’s 1 press of {key}.”"
+  expect advice(tab) == "Grandmother points. “Move Olive canvas {way}: 1 press of {key}.”"
   tab.press(key.lower_ascii())
   expect advice(tab) == nod
 }

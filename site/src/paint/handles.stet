@@ -26,7 +26,7 @@ pub fn draw_outline(pen: Pen, shape: Shape, pose: Pose, color: Str = chalk) {
 // Shows where a hint would put a cover, with a faint likeness of it inside the line.
 pub fn draw_green_line(pen: Pen, cover: Cover, pose: Pose) {
   over_everything(pen, pose, () => {
-    pen.global_alpha = 0.5
+    pen.global_alpha = 0.42
     cover_art.draw(pen, cover)
   })
 

@@ -44,7 +44,7 @@ fn passing(cover: Int, past: Int) -> Text {
 fn nudging(small: Nudge) -> Text {
   (verb, way, key) = nudge_words(small.key)
   presses = Int(small.presses).with_noun("press", "presses")
-  "{verb} {name(small.cover)} {way}, to the green line. That’s {presses} of {key}."
+  "{verb} {name(small.cover)} {way}: {presses} of {key}."
 }
 
 table nudge_words(key: Key) -> (Str, Str, Str) {
