@@ -18,7 +18,8 @@ Chromium.
   Drag its row in the list of layers for any other order.
 - **Test shower** (R) sends drips down the slope. Yellow shows where water slips under an edge, and
   red where it gets inside. It rains until you stop it, and the leaks change as you work.
-- **See into a leak** by choosing it in the list, or by its number on the board.
+- **See into a leak** by choosing it in the list, or by its number on the board. A drag that begins
+  on a number still moves the cover beneath.
 
 Drag the standing tent to walk round it. Hint asks Grandmother, who starts from your tent. Each
 camp's tent is saved in the browser, and Undo lasts until you leave the camp or reload. Every tab
@@ -35,12 +36,13 @@ made in a tab that has fallen behind is dropped, and the newer tent is shown.
 
 Where the brief was silent, this is what was decided:
 
-- An upper edge on the outside always takes water underneath, and the shower shows it. That's only
-  a leak if the water then gets inside. If the covers beneath carry it to the ground, the tent is dry.
+- An upper edge on the outside always takes water underneath, and the shower shows it. That's only a
+  leak if the water then gets inside. If the covers beneath carry it to the ground, the tent is dry.
 - The smoke hole stays open, and rain through it doesn't count.
 - A cover is folded back at the smoke hole and the hem, and reaches at most halfway round each way.
 - Rain is traced down 360 runs of 120 steps, which are about three pixels apart on a laptop. A gap
-  that's narrower than that can go unnoticed, so a tent with a long slit between two runs can be dry.
+  that's narrower than that can go unnoticed, so a tent with a long slit between two runs can be
+  dry.
 - Of several covers over a leak, the list blames the outermost, and the side view names the rest.
 - Two covers overlap if they share a step of some run, so what's folded back doesn't count. With no
   such cover in its direction, Lift over or Tuck under is disabled.
@@ -71,7 +73,8 @@ hint, in under half a second, and "Do it for me" is one step of Undo.
 4. A place from her own answer, moved round the tent to where it best fits the covers. On an empty
    tent it isn't moved.
 
-From any tent, following her ends in a dry one and never goes in circles, by hand too.
+From any tent, following her ends in a dry one and never goes in circles, by hand too. A restack
+names the exact layer, which the list can always reach, though Lift over or Tuck under may not.
 
 ## What's proved
 
@@ -115,9 +118,27 @@ to the rules, and how it shows their answers, is only tested.
 - Only a win changes a camp's best result, which never gets worse. Whatever a save says, it can't
   lay a cover that the camp doesn't have. The next stop is the next camp round the year that hasn't
   been won.
-- Grandmother says that no hint is needed exactly when the tent is dry. Otherwise she has one, so
-  long as the camp's answer is dry. It names a place or a lap that the answer has and the tent
-  hasn't, and following it puts that right.
+- The layer that's found for a lift or a tuck is the nearest in that direction whose cover shares a
+  spot with the chosen one. There's none only if no such cover does.
+
+**The side view**
+
+- Its strips are just the covers that lie on its line, outermost first, each at just the steps where
+  it lies. Those that are named as over a spot are all that are there, outermost first.
+- Its drip goes from the smoke hole to the hem, with the shower's layer and course at every step.
+- The leak that it goes on to has the same two covers the same way round, or is a bare patch that
+  shares a spot with the last. It finds none only if there's none.
+
+**Grandmother**
+
+- She says that no hint is needed exactly when the tent is dry. Otherwise she has one, so long as
+  the camp's answer is dry where she has moved it.
+- If some order of the covers is dry as they lie, she never slides, turns, adds or removes one.
+- She says that one move will do it exactly when the restack that she gives makes the tent dry.
+- Her nudge makes the tent dry, and none with fewer presses would. She only turns to her answer when
+  no order and no nudge would do.
+- A place that she points to is one that her moved answer has and the tent hasn't. Laying the cover
+  exactly there always brings the tent nearer to the answer, so she can't go on pointing for ever.
 
 ## What's only tested
 
@@ -126,13 +147,22 @@ to the rules, and how it shows their answers, is only tested.
 - Coverage figures below 100%.
 - That every camp's answer is dry, with room for a slip of the hand, and when it's moved round by
   part of a run.
-- Which hint is given. That the hints get there in the end, by hand too, and don't point at a cover
-  that's already on its green line.
+- That every camp's answer is dry at all 360 places that she can move it to, and that the place she
+  picks is a good fit.
+- That she finds a single restack whenever there is one, only blames the order when some order is
+  dry, and gets there in fewer restacks than there are covers. Those are compared with trying every
+  order.
+- That following her by hand gets there too, with one press at a time and drags that are a few
+  pixels out, and that she doesn't point at a cover that's already on its green line.
+- Which part of a bare patch the side view stays with, when the patch is cut in two.
 - That the journey comes back from its saved text.
 - The page itself: dragging, interrupted drags, keys, undo, saving, two tabs, when a camp is won,
-  the report's words and names, the colors at chosen points of both pictures, and fitting a phone.
+  the report's and Grandmother's words, the colors at chosen points of both pictures, how the side
+  view is drawn and when it closes, and keeping the board in sight on a phone.
 
-The scenery and the movement of the drops have only been looked at.
+The scenery and the movement of the drops have only been looked at. A hint's time has been measured
+by hand, in Chromium: under 0.1 s with ten covers, and under 0.3 s on tents that were bred to be
+slow.
 
 Two things are checked on every call, since the page isn't proved to keep them: that a tent has only
 its own camp's covers, and that a shower has all 360 runs.
@@ -140,13 +170,16 @@ its own camp's covers, and that a shower has all 360 runs.
 ## The code
 
 It's all in site/src. rules/ has no vars or views: start with drip.stet, then shower.stet, and then
-tent.stet, which has the claims about a whole tent. paint/ draws on canvases, and views/ has the
+tent.stet, which has the claims about a whole tent. Grandmother is in hint.stet, which tries
+order.stet, nudge.stet and fit.stet in turn. paint/ draws on canvases, and views/ has the
 markup. The files at the top hold the state and the input.
 
 The page uses Stet's look, icons, dialog, tooltips, shortcuts, extra/sortable and extra/undo. It
 leaves these parts:
 
 - extra/gestures and extra/zoomable pan and zoom a whole picture, and here a drag moves one cover.
-- extra/sortable/dragging has a finger rest before it lifts anything, and a cover should move at once.
+- extra/sortable/dragging has a finger rest before it lifts anything, and a cover should move at
+  once.
 - widgets/tabs would change camp on the arrow keys, which move the chosen cover.
 - widgets/toasts go away by themselves, and a shower's report has to stay while it's being mended.
+- widgets/dialog's sheets are modal, and the tent has to be worked on while the side view is open.
