@@ -14,6 +14,7 @@ Chromium.
 
 - **Drag** a cover from the sledge onto the unrolled tent, or click it. Drag it off to put it back.
 - **Turn** it by its knob, with Q and E, or with the wheel while you drag. The arrow keys move it.
+- **Flip** it (F) when its legs or a hole are on the wrong side.
 - **Lap** it with Lift over and Tuck under (W and S), which pass the nearest cover that it overlaps.
   Drag its row in the list of layers for any other order.
 - **Test shower** (R) sends drips down the slope. Yellow shows where water slips under an edge, and
@@ -50,6 +51,19 @@ Where the brief was silent, this is what was decided:
   a cover to spare, and each camp remembers the fewest that you've used. A shower stops when you
   leave the camp, and counts for no other.
 
+### Flipping
+
+A flip mirrors the chosen cover about the line that runs down the slope through its move handle, so
+a turn of 35° becomes 325°. The handle, the layer order and the other covers stay as they were, and
+a second flip gives back exactly the same tent. Flip is disabled when no cover is chosen, and while
+one is held. Holding F down flips just once.
+
+Both sides shed water alike, and everything goes by the cover as it now lies. It stays flipped when
+it's moved, turned or restacked, and the controls move it the same way on the screen as any other.
+The line under the board and the list of layers both mark it. A flip is one step of Undo, and is
+saved with the tent. Older saves have nothing flipped, and a cover always comes off the sledge right
+side up.
+
 ### The side view
 
 It's cut from the smoke hole to the hem through a leak's numbered spot. It shows exactly the covers
@@ -67,11 +81,12 @@ hint, in under half a second, and "Do it for me" is one step of Undo.
 
 1. A move of one cover to another layer that makes it dry.
 2. If any order of the covers is dry as they lie, a move toward one. She gets there in fewer
-   restacks than there are covers, and never slides, turns, adds or removes one.
+   restacks than there are covers, and never slides, turns, flips, adds or removes one.
 3. The fewest presses of one key on one cover, up to five, that make it dry. The keys are the
    arrows, Shift+Q and Shift+E.
 4. A place from her own answer, moved round the tent to where it best fits the covers. On an empty
-   tent it isn't moved.
+   tent it isn't moved. Her answer has every cover right side up, so if she points at one that's
+   flipped, she says to flip it back. That's the only flip that she asks for.
 
 From any tent, following her ends in a dry one and never goes in circles, by hand too. A restack
 names the exact layer, which the list can always reach, though Lift over or Tuck under may not.
