@@ -8,6 +8,9 @@ const missing = 1_000_000
 // A cover that's about 30 pixels out counts as half missing.
 const half_missing = 60
 
+// Every cut is nearly the same on both sides, so a flip alone puts a cover about ten pixels out.
+const wrong_side_up = 20
+
 pub fn best(answer: Layout, layout: Layout) -> Layout {
   moved_round(answer, best_shift(answer, layout))
 }
@@ -70,5 +73,6 @@ fn strayed(wanted: Pose, found: Pose?) -> Int {
   apart = cone.offset(wanted.bearing, pose.bearing).abs()
     + 2 * (pose.depth - wanted.depth).abs()
     + 5 * min(turn, 360 - turn)
+    + (if pose.is_flipped == wanted.is_flipped { 0 } else { wrong_side_up })
   missing * apart / (apart + half_missing)
 }

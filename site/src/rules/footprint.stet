@@ -7,8 +7,12 @@ import ./layout { Depth, Laid, Layout, Pose, Turn }
 import ./shape { Shape }
 
 // Where a point of a cover would be if the tent were turned to bring the cover below the peak.
-fn below_peak(depth: Depth, turn: Turn, point: Point) -> Point {
-  rotated(point, F64(turn)) + vec2(0.0, F64(depth))
+fn below_peak(depth: Depth, turn: Turn, is_flipped: Bool, point: Point) -> Point {
+  rotated(mirrored_if(is_flipped, point), F64(turn)) + vec2(0.0, F64(depth))
+}
+
+fn mirrored_if(is_flipped: Bool, point: Point) -> Point {
+  if is_flipped { vec2(-point.x, point.y) } else { point }
 }
 
 pub fn rotated(point: Point, degrees: F64) -> Point {
@@ -18,19 +22,21 @@ pub fn rotated(point: Point, degrees: F64) -> Point {
 // Where a point of a cover is on the unrolled cone. It may be beyond an edge of the half disc, and
 // then the same place on the tent is also straight across the peak from it.
 pub fn unrolled(pose: Pose, point: Point) -> Point {
-  rotated(below_peak(pose.depth, pose.turn, point), F64(half_circle - pose.bearing) / 10.0)
+  in_front = below_peak(pose.depth, pose.turn, pose.is_flipped, point)
+  rotated(in_front, F64(half_circle - pose.bearing) / 10.0)
 }
 
 // Which point of a cover is at this point of the unrolled cone.
 pub fn grip_at(pose: Pose, point: Point) -> Point {
   round = cone.offset(pose.bearing, cone.bearing_of(point))
-  rotated(cone.heading(F64(round)) * point.length() - vec2(0.0, F64(pose.depth)), -F64(pose.turn))
+  arm = cone.heading(F64(round)) * point.length() - vec2(0.0, F64(pose.depth))
+  mirrored_if(pose.is_flipped, rotated(arm, -F64(pose.turn)))
 }
 
 // Slides a cover, without turning it on the slope, to bring its point `grip` as near to `target` as
 // it can go.
 pub fn dragged(pose: Pose, grip: Point, target: Point) -> Pose {
-  arm = rotated(grip, F64(pose.turn))
+  arm = rotated(mirrored_if(pose.is_flipped, grip), F64(pose.turn))
   down = max(target.length_squared() - arm.x * arm.x, 0.0).sqrt()
   aside = cone.tenths_from_straight_down(vec2(arm.x, down)).round().to_int_clamped(-900, 900)
   depth = (down - arm.y).round().to_int_clamped(0, 400)
@@ -86,11 +92,13 @@ fn dressed(index: RunIndex, layout: Layout, shapes: [Shape], placed: [Shape]) ->
 }
 
 fn all_hung(layout: Layout, shapes: [Shape]) -> List<Shape> {
-  layout.layers.map(laid => hung(shapes[laid.cover], laid.pose.depth, laid.pose.turn))
+  layout.layers.map(
+    laid => hung(shapes[laid.cover], laid.pose.depth, laid.pose.turn, laid.pose.is_flipped)
+  )
 }
 
-fn hung(shape: Shape, depth: Depth, turn: Turn) -> Shape {
-  shape.map(point => below_peak(depth, turn, point))
+fn hung(shape: Shape, depth: Depth, turn: Turn, is_flipped: Bool) -> Shape {
+  shape.map(point => below_peak(depth, turn, is_flipped, point))
 }
 
 fn add_spans(edit run: Run, layer: Int, crossings: [F64]) {
@@ -126,10 +134,8 @@ pub spec fn is_dressed(run: Run, index: RunIndex, layers: [Laid], shapes: [Shape
 // Whether a cover is on a spot goes by its own shape and pose, whatever else is on the tent.
 pub spec fn lies_on(laid: Laid, shapes: [Shape], index: RunIndex, step: Int) -> Bool {
   round = cone.offset(laid.pose.bearing, cone.run_bearing(index))
-  is_between(
-    hung(shapes[laid.cover], laid.pose.depth, laid.pose.turn).crossings(cone.heading(F64(round))),
-    step,
-  )
+  shape = hung(shapes[laid.cover], laid.pose.depth, laid.pose.turn, laid.pose.is_flipped)
+  is_between(shape.crossings(cone.heading(F64(round))), step)
 }
 
 spec fn is_between(crossings: [F64], step: Int) -> Bool {

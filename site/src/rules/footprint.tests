@@ -78,3 +78,23 @@ test "the point that's held stays under the pointer" (pose: Pose, bearing: cone.
   expect min((held - target).length(), (held + target).length()) < 1.0
   expect (grip_at(moved, target) - grip).length() < 1.0 and moved.turn == pose.turn
 }
+
+test "a flip swaps the runs on either side of a cover's middle, and moves nothing up or down" (
+  pose: Pose,
+  middle: cone.RunIndex,
+) {
+  on_run = Pose { ..pose, bearing: cone.run_bearing(middle) }
+  (before, after) = (runs(only(on_run), [boot]), runs(only(on_run.flipped()), [boot]))
+  for aside in -179..=179 {
+    expect after[(middle + aside).floor_mod(run_count)]
+      == before[(middle - aside).floor_mod(run_count)]
+  }
+}
+
+test "the pointer finds a flipped cover's arm and its hole on the other side" {
+  flipped = only(Pose { bearing: 900, depth: 200, turn: 0 }.flipped())
+  expect cover_at(flipped, [boot], vec2(-120.0, 260.0)) == 0
+  expect cover_at(flipped, [boot], vec2(120.0, 260.0)) is none
+  expect cover_at(flipped, [boot], vec2(-35.0, 255.0)) == 0
+  expect cover_at(flipped, [boot], vec2(35.0, 255.0)) is none
+}

@@ -33,9 +33,15 @@ fn turn_toward(pose: Pose, point: Point) -> Int {
 }
 
 // Where a cover goes when it first comes off the sledge.
-pub fn first_pose(askew: Int) -> Pose { Pose { bearing: 900, depth: 230, turn: 0 }.turned(askew) }
+pub fn first_pose(askew: Int) -> Pose {
+  claim not result.is_flipped
+
+  Pose { bearing: 900, depth: 230, turn: 0 }.turned(askew)
+}
 
 pub fn Hand.from_sledge(cover: Int, askew: Int) -> Hand {
+  claim not result.pose.is_flipped
+
   Hand { cover, pose: first_pose(askew), hold: :sliding(vec2(0.0, 0.0)), is_over_tent: false }
 }
 
@@ -67,7 +73,7 @@ pub fn Hand.on_cover(layout: Layout, shapes: [Shape], point: Point) -> Hand? {
 spec fn Hand.is_at_rest(self, layout: Layout) -> Bool { @let_go(layout) == layout }
 
 pub fn Hand.follow(edit self, point: Point) {
-  claim @cover == old @cover
+  claim @cover == old @cover and @pose.is_flipped == old @pose.is_flipped
 
   // Sliding a cover doesn't turn it, and turning one doesn't slide it.
   claim match old @hold {
@@ -91,8 +97,11 @@ pub fn Hand.turn(edit self, degrees: Int) {
   claim @pose == (old @pose).turned(degrees)
 
   @pose = @pose.turned(degrees)
+
+  // A grip is a point of the cover's own shape, which a flipped cover shows in a mirror.
+  back = if @pose.is_flipped { F64(degrees) } else { -F64(degrees) }
   @hold = match @hold {
-    :sliding(grip) => :sliding(footprint.rotated(grip, -F64(degrees)))
+    :sliding(grip) => :sliding(footprint.rotated(grip, back))
     :turning(lead) => :turning(lead + degrees)
   }
 }

@@ -62,3 +62,25 @@ test "however a cover is held and turned, it stays still while the pointer does"
     expect hand.pose == before
   }
 }
+
+test "a flipped cover follows the knob and a drag just as it would right side up" (
+  pose: Pose,
+  pressed: Spot,
+  gestures: List<Gesture>,
+) {
+  var hands = [false, true].map(is_flipped => {
+    layout = Layout.of([Laid { cover: 0, pose: Pose { ..pose, is_flipped } }])
+    Hand.on_handle(layout, 0, point_of(pressed), 900.0) else never
+  })
+
+  for gesture in gestures {
+    for edit hand in hands {
+      match gesture {
+        :move_to(spot) => hand.follow(point_of(spot))
+        :turn_by(degrees) => hand.turn(degrees)
+      }
+    }
+
+    expect hands[1].pose == Pose { ..hands[0].pose, is_flipped: true }
+  }
+}

@@ -55,7 +55,8 @@ spec fn is_right(hint: Hint, kit: Kit, layout: Layout) -> Bool {
   }
 }
 
-// If some order of the covers is dry as they lie, she never slides, turns, adds or removes one.
+// If some order of the covers is dry as they lie, she never slides, turns, flips, adds or removes
+// one.
 pub proof fn good_covers_are_left_alone(kit: Kit, layout: Layout, dry: Layout, hint: Hint) {
   require is_right(hint, kit, layout)
   require tent.is_drawn_from(dry, layout) and tent.sheds_rain(dry, kit.shapes())

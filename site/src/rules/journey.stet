@@ -132,3 +132,10 @@ test "of two tents that were saved by hand for one camp, neither outlasts the ne
   journey.keep(:rut, Layout.of(laid[..1]), Layout.of(laid[..3]))
   expect journey.pitches == [Pitch { camp: :rut, layers: laid[..3] }]
 }
+
+test "a tent that was saved before covers could be flipped has none flipped" {
+  laid = `{"cover": 4, "pose": {"bearing": 968, "depth": 161, "turn": 35}}`
+  journey = json.decode<Journey>(`{"pitches": [{"camp": "river", "layers": [` + laid + "]}]}")
+  expect journey.layout(:river).pose_of(4)
+    == layout.Pose { bearing: 968, depth: 161, turn: 35, is_flipped: false }
+}

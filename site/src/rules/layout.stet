@@ -8,15 +8,28 @@ pub type Depth = Int where 0 <= it <= 400
 // Degrees clockwise, measured against the slope, so a cover swings as it goes round the tent.
 pub type Turn = Int where 0 <= it < 360
 
-pub data Pose { bearing: Bearing, depth: Depth, turn: Turn }
+// A cover that's flipped has its own left and right swapped, and is then turned like any other.
+pub data Pose { bearing: Bearing, depth: Depth, turn: Turn, is_flipped: Bool = false }
 pub Pose is Json
 
 pub fn Pose.shifted(self, round: Int, down: Int) -> Pose {
+  claim result.is_flipped == @is_flipped
+
   Pose { ..self, bearing: cone.wrap(@bearing + round), depth: (@depth + down).clamp(0, 400) }
 }
 
 pub fn Pose.turned(self, degrees: Int) -> Pose {
+  claim result.is_flipped == @is_flipped
+
   Pose { ..self, turn: (@turn + degrees).floor_mod(360) }
+}
+
+// Mirrors a cover about the line that runs down the slope through its middle.
+pub fn Pose.flipped(self) -> Pose {
+  claim result.bearing == @bearing and result.depth == @depth
+  claim result.is_flipped != @is_flipped and (result.turn + @turn) % 360 == 0
+
+  Pose { ..self, turn: (360 - @turn) % 360, is_flipped: not @is_flipped }
 }
 
 // `cover` is a position in the camp's list of covers.
@@ -98,6 +111,27 @@ pub fn Layout.lay(edit self, cover: Int, pose: Pose) {
     some(layer) => @layers[layer].pose = pose
     none => @layers.push(Laid { cover, pose })
   }
+}
+
+pub fn Layout.flip(edit self, cover: Int) {
+  claim @pose_of(cover) == (old @pose_of(cover)).map(pose => pose.flipped())
+
+  // Every cover keeps its layer, and the others lie just as they did.
+  claim @layers.size == old @layers.size and every layer, laid in old @layers {
+    @layers[layer].cover == laid.cover and (laid.cover == cover or @layers[layer] == laid)
+  }
+
+  if @pose_of(cover) is some(pose) { @lay(cover, pose.flipped()) }
+}
+
+pub proof fn two_flips_change_nothing(layout: Layout, cover: Int) {
+  claim with_flip(with_flip(layout, cover), cover) == layout
+}
+
+fn with_flip(layout: Layout, cover: Int) -> Layout {
+  var after = copy layout
+  after.flip(cover)
+  after
 }
 
 pub fn Layout.take_off(edit self, cover: Int) {

@@ -38,3 +38,16 @@ test "a pose goes round the tent and turns without end, but stops at the peak an
   expect middle.shifted(1000, 500) == Pose { bearing: 100, depth: 400, turn: 0 }
   expect middle.shifted(-1000, -500).turned(-5) == Pose { bearing: 1700, depth: 0, turn: 355 }
 }
+
+test "a flip mirrors the turn, and leaves the cover in its place and its layer" {
+  (turn, mirrored) = each((35, 325), (0, 0), (180, 180), (359, 1))
+  var layout = stack_of([4, 2, 7])
+  layout.lay(2, middle.turned(turn))
+  before = copy layout
+  layout.flip(2)
+  expect order(layout) == [4, 2, 7] and layout.pose_of(4) == middle and layout.pose_of(7) == middle
+  expect layout.pose_of(2) == Pose { ..middle.turned(mirrored), is_flipped: true }
+  layout.flip(2)
+  layout.flip(9)
+  expect layout == before
+}
