@@ -54,7 +54,7 @@ canvas { display: block; width: 100% }
 #board.holding { cursor: grabbing }
 
 .tools { display: flex; flex: none; align-items: center; justify-content: center; gap: 6px }
-#chosen { width: 13rem; color: var(--muted-foreground) }
+#chosen { width: 15.5rem; color: var(--muted-foreground); line-height: 1rem }
 #chosen strong { color: var(--foreground) }
 
 #side-view { --row: 20px; display: grid; grid-template: "cut title close" auto "cut words words" 1fr / minmax(0, 1fr) 10rem 2rem; align-items: start; gap: 0 12px; padding: 6px 6px 6px 12px }
@@ -93,6 +93,7 @@ canvas { display: block; width: 100% }
 .layers li { gap: 4px; padding: 3px 6px; border-color: var(--panel-edge); background: var(--night) }
 .layers li:has(.plain[aria-pressed="true"]) { border-color: var(--primary); background: #3a3626 }
 .layers .thumbnail { width: 36px }
+.layers .flipped { display: block; color: var(--primary-text); font-size: 0.7rem; line-height: 1; text-align: start }
 
 .camp { grid-area: camp; overflow: hidden }
 .scene { position: relative }
@@ -164,6 +165,7 @@ dialog.help p { color: var(--foreground) }
   .work h2 { font-size: 1.1rem }
   .story { min-height: 3em; margin-top: 4px }
   .tools { flex-wrap: wrap; gap: 4px }
+  .tools button:not(.icon) { gap: 4px; padding-inline: 7px }
   #chosen { width: 100%; text-align: center }
   #side-view { grid-template: "title close" "words words" "cut cut" / minmax(0, 1fr) auto; scroll-margin-top: 4.5rem }
   .sledge:not(:has(button)) { min-height: 0 }

@@ -9,6 +9,7 @@ pub table Command | label: Str                 | keys: Str {
   turn_right      | "Turn right"               | "e"
   ease_left       | "Turn left a little"       | "shift+q"
   ease_right      | "Turn right a little"      | "shift+e"
+  flip            | "Flip"                     | "f"
   move_left       | "Move round to the left"   | "left"
   move_right      | "Move round to the right"  | "right"
   move_up         | "Move toward the peak"     | "up"
@@ -36,7 +37,7 @@ fn is_available(command: Command) -> Bool {
       layer is not none or game.held is not none
     :shower => true
     _ if game.held is not none => false
-    :move_left | :move_right | :move_up | :move_down | :take_off => layer is not none
+    :flip | :move_left | :move_right | :move_up | :move_down | :take_off => layer is not none
     :lift => game.lifted_layer is not none
     :tuck => game.tucked_layer is not none
     :undo => game.history.can_undo()
@@ -51,6 +52,7 @@ pub fn run(command: Command) {
     :turn_right => game.turn(15)
     :ease_left => game.turn(Key.ease_left.turn)
     :ease_right => game.turn(Key.ease_right.turn)
+    :flip => game.flip()
     :move_left => game.nudge(:left)
     :move_right => game.nudge(:right)
     :move_up => game.nudge(:up)
@@ -78,6 +80,6 @@ pub fn press(event: KeyEvent) {
 
   command = @listener.press(event, offered) else return
 
-  // A key that's held repeats, which would switch the shower on and off.
-  if command != :shower or not event.repeat { run(command) }
+  // A key that's held repeats, which would switch the shower on and off, or flip to and fro.
+  if command is not :shower | :flip or not event.repeat { run(command) }
 }

@@ -103,6 +103,11 @@ pub fn turn(degrees: Int) {
   }
 }
 
+pub fn flip() {
+  laid = copy @chosen else return
+  change(it => it.flip(laid.cover))
+}
+
 pub fn nudge(key: Key) {
   laid = copy @chosen else return
   change(it => it.lay(laid.cover, key.pressed(laid.pose)))

@@ -53,6 +53,7 @@ pub fn in_place(pen: Pen, pose: Pose, draw_cover: fn()) {
     pen.clip()
     pen.translate(0, pose.depth)
     pen.rotate(F64(pose.turn).to_radians())
+    if pose.is_flipped { pen.scale(-1, 1) }
     draw_cover()
     pen.restore()
   }

@@ -16,7 +16,8 @@ pub view Help() {
       <p>
         "The fan is the tent, unrolled. Drag covers onto it, and turn them by the knob. "
         "Its two straight edges are joined, so a cover can lie across both. "
-        "Only the smoke hole at the peak stays open."
+        "Only the smoke hole at the peak stays open. "
+        "Flip (F) turns a cover over, so that its left and right change places."
       </p>
       <div class="laps">
         <Lap is_right={true}/>

@@ -27,7 +27,12 @@ pub view Layers() {
             on.click={game.choose(cover)}
           >
             <Thumbnail cover={game.kit.covers[cover]}/>
-            <span class="name">{game.kit.covers[cover].name}</span>
+            <span>
+              <span class="name">{game.kit.covers[cover].name}</span>
+              if game.settled.pose_of(cover)?.is_flipped == true {
+                <small class="flipped">" flipped"</small>
+              }
+            </span>
           </button>
         }
       </Sortable>

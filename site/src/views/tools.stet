@@ -9,12 +9,14 @@ pub view CoverTools() {
       if game.chosen is some(laid) {
         <strong>{game.kit.covers[laid.cover].name}</strong>
         " turned {laid.pose.turn}°"
+        if laid.pose.is_flipped { ", flipped" }
       } else {
         "Pick a cover to work on"
       }
     </p>
     <Tool command={:turn_left}><Icon name={icons.rotate_ccw}/></Tool>
     <Tool command={:turn_right}><Icon name={icons.rotate_cw}/></Tool>
+    <Tool command={:flip}><Icon name={icons.flip_vertical_2}/></Tool>
     <Tool command={:lift} shows_label={true}><Icon name={icons.arrow_up_from_line}/></Tool>
     <Tool command={:tuck} shows_label={true}><Icon name={icons.arrow_down_to_line}/></Tool>
     <Tool command={:take_off}><Icon name={icons.x}/></Tool>
