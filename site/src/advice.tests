@@ -146,3 +146,17 @@ test "the key that she names is the one that goes the way that she says" {
   tab.press(key.lower_ascii())
   expect advice(tab) == nod
 }
+
+test "she says to flip a cover back when it can't lie on its green line otherwise" {
+  tab = open_camp("Antler Holes")
+  tab.click("Cream canvas")
+  tab.click("Flip")
+  tab.click("Hint")
+  words = "Grandmother points. “Flip Cream canvas back. It goes on the green line.”"
+  expect advice(tab) == words
+  tab.click(each("Flip", "Do it for me"))
+  expect playing.chosen(tab) == "Cream canvas turned 0°"
+  expect advice(tab) == "Grandmother points. “Green canvas goes on the green line.”"
+  tab.click("Undo")
+  expect advice(tab) == words
+}

@@ -37,3 +37,8 @@ test "no camp has two covers of one name" {
   covers = each(Camp.all).kit().covers
   expect Set.of(covers.map(cover => cover.name)).size == covers.size
 }
+
+test "every camp's tent and its answer have all their covers right side up" {
+  kit = each(Camp.all).kit()
+  expect (kit.start.layers + kit.answer.layers).all(laid => not laid.pose.is_flipped)
+}

@@ -116,6 +116,18 @@ pub fn Hint.green_line(self, layout: Layout) -> Laid? {
   }
 }
 
+// No drag or turn brings a cover onto its green line while it's the other side up.
+pub fn Hint.needs_flip(self, layout: Layout) -> Bool {
+  claim result == any laid in layout.layers {
+    @followed(layout).pose_of(laid.cover) is some(after)
+      and after.is_flipped != laid.pose.is_flipped
+  }
+
+  self is :place(laid)
+    and layout.pose_of(laid.cover) is some(pose)
+    and pose.is_flipped != laid.pose.is_flipped
+}
+
 fn misordered(kit: Kit, layout: Layout) -> Hint? {
   require layout.fits(kit.covers.size)
   proved require not tent.sheds_rain(layout, kit.shapes())

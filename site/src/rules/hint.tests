@@ -92,9 +92,12 @@ table Slip  | round: Int | down: Int | turn: Int {
   aside     | 20         | 0         | 0
   askew     | 0          | 0         | 4
   other_way | 0          | 0         | 180
+  flipped   | 0          | 0         | 0
 }
 
-fn Slip.from(self, pose: Pose) -> Pose { pose.shifted(@round, @down).turned(@turn) }
+fn Slip.from(self, pose: Pose) -> Pose {
+  Pose { ..pose.shifted(@round, @down).turned(@turn), is_flipped: self == :flipped }
+}
 
 // Goes by what a player sees: the green line passes within a few pixels of every corner.
 fn is_on_line(shape: Shape, pose: Pose, wanted: Pose) -> Bool {
@@ -251,17 +254,23 @@ fn press_toward(kit: Kit, cover: Int, past: Int, edit layout: Layout) {
   layout.restack(cover, pressed else to)
 }
 
-// This player reads her afresh after every press, and never drags a cover just onto its line.
+// This player reads her afresh after every press, never drags a cover just onto its line, and only
+// flips one when she says so.
 fn moves_by_hand(kit: Kit, take start: Layout, edit rng: Rng) -> Int? {
   var layout = start, seen = List<Layout>()
   for moves in 0..100 {
     if seen.has(layout) { return none }
     seen.push(layout)
-    match next(kit, layout) {
+    hint = next(kit, layout)
+    match hint {
       :none_needed => return moves
       :restack(cover, past) | :reorder(cover, past) => press_toward(kit, cover, past, edit layout)
       :nudge(small) => layout = Nudge { ..small, presses: 1 }.made(layout)
-      :place(laid) => layout.lay(laid.cover, slipped(laid.pose, 3, edit rng))
+      :place(laid) if hint.needs_flip(layout) => layout.flip(laid.cover)
+      :place(laid) => {
+        is_flipped = layout.pose_of(laid.cover)?.is_flipped == true
+        layout.lay(laid.cover, Pose { ..slipped(laid.pose, 3, edit rng), is_flipped })
+      }
     }
   }
 
@@ -275,4 +284,28 @@ test "from an untidy tent, following her never goes in circles, by hand or not" 
   start = untidy_tent(kit, edit rng)
   expect ends_dry(kit, start)
   expect moves_by_hand(kit, start, edit rng) is not none
+}
+
+test "nor does it when some covers are flipped, whether or not they've been turned back" {
+  set_time_limit(120s)
+  kit = each(Camp.all).kit()
+  var rng = random.new(each(0..4))
+  start = Layout.of(untidy_tent(kit, edit rng).layers.map(laid => {
+    poses = [laid.pose, laid.pose.flipped(), Pose { ..laid.pose, is_flipped: true }]
+    Laid { ..laid, pose: poses[rng.below(3)] }
+  }))
+
+  expect ends_dry(kit, start)
+  expect moves_by_hand(kit, start, edit rng) is not none
+}
+
+test "an answer with any one cover flipped is mended by hand" {
+  set_time_limit(120s)
+  kit = each(Camp.all).kit()
+  var rng = random.new(1)
+  for laid in kit.answer.layers {
+    var layout = moved_round(kit)
+    layout.flip(laid.cover)
+    expect moves_by_hand(kit, layout, edit rng) is not none
+  }
 }

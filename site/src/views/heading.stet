@@ -29,6 +29,8 @@ pub view Heading() {
 fn words(hint: Hint) -> Text {
   match hint {
     :none_needed => "Grandmother nods. “That will keep the rain out.”"
+    :place(laid) if hint.needs_flip(game.settled) =>
+      "Grandmother points. “Flip {name(laid.cover)} back. It goes on the green line.”"
     :place(laid) => "Grandmother points. “{name(laid.cover)} goes on the green line.”"
     :nudge(small) => "Grandmother points. “{nudging(small)}”"
     :restack(cover, past) => "Grandmother says, “One move will do it. {passing(cover, past)}”"
