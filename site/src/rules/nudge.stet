@@ -16,6 +16,8 @@ pub table Key | round: Int | depth: Int | turn: Int {
 pub type Presses = Int where 1 <= it <= 5
 
 pub fn Key.pressed(self, pose: Pose, presses: Presses = 1) -> Pose {
+  claim result.is_flipped == pose.is_flipped
+
   pose.shifted(@round * presses, @depth * presses).turned(@turn * presses)
 }
 
