@@ -128,6 +128,10 @@ to the rules, and how it shows their answers, is only tested.
   one leaves the others where they were and in the same order.
 - A cover that's taken and let go without a move stays where it was. Sliding doesn't turn it, and
   turning doesn't slide it. When it's let go, no other cover moves or changes its order.
+- A flip keeps a cover's middle where it was and mirrors its turn. It changes no other cover and no
+  layer, and a second flip gives back exactly the same tent.
+- Sliding, turning or restacking a cover never changes which side is up, and one that the player
+  takes from the sledge is right side up.
 - A change is kept only if it was made to the tent that's saved. That tent then comes back the same,
   and no other camp's changes. A win changes no tent.
 - Only a win changes a camp's best result, which never gets worse. Whatever a save says, it can't
@@ -148,7 +152,9 @@ to the rules, and how it shows their answers, is only tested.
 
 - She says that no hint is needed exactly when the tent is dry. Otherwise she has one, so long as
   the camp's answer is dry where she has moved it.
-- If some order of the covers is dry as they lie, she never slides, turns, adds or removes one.
+- If some order of the covers is dry as they lie, she never slides, turns, flips, adds or removes
+  one.
+- She asks for a flip exactly when following her hint would change which side of a cover is up.
 - She says that one move will do it exactly when the restack that she gives makes the tent dry.
 - Her nudge makes the tent dry, and none with fewer presses would. She only turns to her answer when
   no order and no nudge would do.
@@ -158,22 +164,26 @@ to the rules, and how it shows their answers, is only tested.
 ## What's only tested
 
 - Where a shape falls on the tent, and that the rain, the pointer and the pictures agree about it.
+  That includes a flipped cover's being the mirror image of what it was.
 - That a dragged cover follows the pointer, and doesn't jump when it's taken or after it's turned.
+  That a flipped one follows the pointer and the knob in just the same way.
 - Coverage figures below 100%.
 - That every camp's answer is dry, with room for a slip of the hand, and when it's moved round by
-  part of a run.
+  part of a run. That it has every cover right side up.
 - That every camp's answer is dry at all 360 places that she can move it to, and that the place she
   picks is a good fit.
 - That she finds a single restack whenever there is one, only blames the order when some order is
   dry, and gets there in fewer restacks than there are covers. Those are compared with trying every
   order.
-- That following her by hand gets there too, with one press at a time and drags that are a few
-  pixels out, and that she doesn't point at a cover that's already on its green line.
+- That following her by hand gets there too, with one press at a time, drags that are a few pixels
+  out and covers that are flipped, and that she doesn't point at a cover that's already on its green
+  line.
 - Which part of a bare patch the side view stays with, when the patch is cut in two.
-- That the journey comes back from its saved text.
-- The page itself: dragging, interrupted drags, keys, undo, saving, two tabs, when a camp is won,
-  the report's and Grandmother's words, the colors at chosen points of both pictures, how the side
-  view is drawn and when it closes, and keeping the board in sight on a phone.
+- That the journey comes back from its saved text, and that an older save has nothing flipped.
+- The page itself: dragging, interrupted drags, keys, undo, saving, two tabs, when Flip is disabled,
+  when a camp is won, the report's and Grandmother's words, the colors at chosen points of both
+  pictures, how the side view is drawn and when it closes, and keeping the board in sight on a
+  phone.
 
 The scenery and the movement of the drops have only been looked at. A hint's time has been measured
 by hand, in Chromium: under 0.1 s with ten covers, and under 0.3 s on tents that were bred to be
