@@ -93,9 +93,14 @@ names the exact layer, which the list can always reach, though Lift over or Tuck
 
 ## What's proved
 
-The proofs stop at two places. Whether one cover lies on one spot is worked out from its shape in
-floating point, and they take that answer as given. And they end at rules/, so what the page passes
-to the rules, and how it shows their answers, is only tested.
+A run is one of the 360 lines that rain is traced down, and a spot is one of its 120 steps. The
+proofs have three limits:
+
+- They only speak of spots. A gap that falls between two spots is missed, or is reported as a wrong
+  lap of the covers on either side, even if those don't overlap.
+- They take as given whether a cover lies on a spot, which is worked out from its shape.
+- They cover the rules, and not the page. What the page passes to the rules, and how it shows their
+  answers, is only tested.
 
 **The water**
 
@@ -116,11 +121,10 @@ to the rules, and how it shows their answers, is only tested.
   spots that are blamed on one pair of covers are one leak.
 - Move every cover round the tent by the same number of runs, and the same leaks are found that much
   further round. The order in which they're listed, and the spot that has the number, may change.
-- Each spot is on just one of the trails that are handed to the pictures, and that trail says truly
-  whether the spot is bare, or its water is outside, under a seam or on its way in. A leaking trail
-  goes from the edge that's blamed to the spot where the water gets in. A dry tent has no leaking
-  or bare trails.
-- Coverage is 100% exactly when no step is bare.
+- The pictures are told truly whether each spot is bare, or its water is outside, under a seam or on
+  its way in. Water is on its way in from the edge that's blamed to the spot where it gets inside. A
+  dry tent has no such water, and no bare spot.
+- Coverage is 100% exactly when no spot is bare.
 
 **The covers**
 
@@ -132,34 +136,39 @@ to the rules, and how it shows their answers, is only tested.
   layer, and a second flip gives back exactly the same tent.
 - Sliding, turning or restacking a cover never changes which side is up, and one that the player
   takes from the sledge is right side up.
-- A change is kept only if it was made to the tent that's saved. That tent then comes back the same,
-  and no other camp's changes. A win changes no tent.
+- A move replaces a camp's saved tent exactly when it was made to that tent, and not to an older
+  one. It leaves the other camps alone, and a win changes no tent.
 - Only a win changes a camp's best result, which never gets worse. Whatever a save says, it can't
   lay a cover that the camp doesn't have. The next stop is the next camp round the year that hasn't
   been won.
-- The layer that's found for a lift or a tuck is the nearest in that direction whose cover shares a
-  spot with the chosen one. There's none only if no such cover does.
+- Lift over and Tuck under find the nearest cover in their direction that overlaps the chosen one,
+  whenever there is one.
 
 **The side view**
 
 - Its strips are just the covers that lie on its line, outermost first, each at just the steps where
   it lies. Those that are named as over a spot are all that are there, outermost first.
-- Its drip goes from the smoke hole to the hem, with the shower's layer and course at every step.
-- The leak that it goes on to has the same two covers the same way round, or is a bare patch that
-  shares a spot with the last. It finds none only if there's none.
+- Its drip is the shower's water, at every step from the smoke hole to the hem.
+- After each change it finds its leak again, whenever there's one with the same two covers the same
+  way round, or a bare patch that shares a spot with the last. It never goes to any other. That a
+  leak comes back with its view after a drag isn't proved, and can fail for a bare patch (see
+  REVIEWS.md).
 
 **Grandmother**
 
+Each hint is proved by itself. That following them all ends in a dry tent is only tested.
+
 - She says that no hint is needed exactly when the tent is dry. Otherwise she has one, so long as
-  the camp's answer is dry where she has moved it.
+  her own answer is still dry once she has moved it round the tent.
 - If some order of the covers is dry as they lie, she never slides, turns, flips, adds or removes
   one.
 - She asks for a flip exactly when following her hint would change which side of a cover is up.
 - She says that one move will do it exactly when the restack that she gives makes the tent dry.
-- Her nudge makes the tent dry, and none with fewer presses would. She only turns to her answer when
-  no order and no nudge would do.
-- A place that she points to is one that her moved answer has and the tent hasn't. Laying the cover
-  exactly there always brings the tent nearer to the answer, so she can't go on pointing for ever.
+- Her nudge, of up to five presses of one key, makes the tent dry, and no shorter nudge would. She
+  only turns to her own answer when no order and no nudge would do. F isn't a nudge, so she may turn
+  to it when one flip would do.
+- When she points to a place from her answer, the cover isn't exactly there yet, and laying it
+  exactly there brings the tent nearer to that answer.
 
 ## What's only tested
 
@@ -175,9 +184,9 @@ to the rules, and how it shows their answers, is only tested.
 - That she finds a single restack whenever there is one, only blames the order when some order is
   dry, and gets there in fewer restacks than there are covers. Those are compared with trying every
   order.
-- That following her by hand gets there too, with one press at a time, drags that are a few pixels
-  out and covers that are flipped, and that she doesn't point at a cover that's already on its green
-  line.
+- That following her ends in a dry tent, by "Do it for me" or by hand, with one press at a time,
+  drags that are a few pixels out and covers that are flipped. That she doesn't point at a cover
+  that's already on its green line.
 - Which part of a bare patch the side view stays with, when the patch is cut in two.
 - That the journey comes back from its saved text, and that an older save has nothing flipped.
 - The page itself: dragging, interrupted drags, keys, undo, saving, two tabs, when Flip is disabled,
