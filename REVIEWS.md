@@ -55,3 +55,64 @@ Tent A, innermost first, as bearing, depth and turn: Olive canvas 1790, 284, 357
   that's then freed, a flip in a second tab, touch, 400 random steps, and widths from 320 to 1280.
 
 Hints weren't timed again.
+
+## 2027-01-09, a second look (9292f9a)
+
+This looked at real touch input, short screens and what the browser can do to a page. It found three
+new bugs, and none in the rules. The four above are still open. Touch was emulated in Chromium, and
+no real phone was tried.
+
+### Bugs, worst first
+
+1. **On a phone, a tap on a leak's number can flip, restack or take off a cover.** A Hurried Pitch
+   as found, by touch. Start a shower, scroll to the top of the page, and tap a number on the board,
+   with a finger that doesn't move. It should open that leak's side view and leave the tent alone,
+   as README.md says and as a mouse does. The page scrolls, and the same tap also presses the button
+   that is then under the finger. The change is saved, and Undo takes it back if it's noticed.
+
+   | Window | Number | What happened |
+   |-|-|-|
+   | 320 by 568 | 7 | Brown hide is taken off, the tent is 95% covered, and no side view is left. |
+   | 360 by 640 | 5 | Red blanket is flipped. |
+   | 360 by 640 | 3 | Olive canvas is tucked under two layers. |
+   | 390 by 664 | 5 | Red blanket is lifted to the outside, and the view says "Leak 3". |
+
+   Five of 20 taps changed the tent, in four upright windows up to 667 pixels tall. None of five
+   did at 412 by 730. To see it, use DevTools' touch emulation or `Input.dispatchTouchEvent`.
+   `Input.synthesizeTapGesture` sent no click here, even on a plain button, so it hides the bug.
+2. **After the browser's graphics restart, the covers are invisible.** A browser may do that after a
+   driver reset, or to free memory. Open A Hurried Pitch in Chromium with accelerated canvases
+   (`--use-angle=swiftshader --ignore-gpu-blocklist --enable-gpu-rasterization`), and send
+   `Browser.crashGpuProcess`. Chromium restores every canvas, so the tent should be drawn again.
+   The board, the standing tent and the thumbnails stay blank. Choose Red blanket, turn it and start
+   a shower, and both pictures show bare poles beside "100% covered". A reload mends it.
+3. **A tap that slips five pixels is taken for a drag.** By touch, at 390 by 844, move the finger
+   five pixels between down and up. The browser still calls that a click, and the Hint button takes
+   one that slips eight, so each of these should do what a still tap does.
+   - At Calving Ground, tap Fawn hide on the sledge. Nothing is laid.
+   - At A Hurried Pitch, in a shower, tap number 4. No side view opens, and Olive canvas moves about
+     2° round the tent, which is more than a press of Right. A tap to choose a cover moves it too.
+
+### For the owner to decide
+
+- **Should a cover that's dragged off the top go back on the sledge?** At Calving Ground, 1280 by
+  800, drag Red blanket up onto the camp's name, clear of the board. It stays on the tent, on the
+  other side. That follows from the join, but the page says "To put a cover back, drag it off".
+- **Should the handles hide a leak's number?** On a phone, choose leak 2 of A Hurried Pitch in the
+  list. That chooses Brown hide, whose knob then covers the 2.
+- **Should the letter keys go by their place on the keyboard?** With a Russian layout, the key in
+  E's place does nothing, though Ctrl+Z works.
+- **Should an upright tablet get the phone's tools?** From 801 to 834 pixels wide, by touch, the line
+  under the board is squeezed to one word a row, and at 801 it starts just off the screen.
+
+### Tried, with nothing found
+
+- 300 random tents in the page, against a model of the shapes' places and the water that shares no
+  code with it. Coverage, the words of all 2,199 leaks, the blamed covers in their side views, and
+  Lift over and Tuck under all agreed.
+- Hints, timed on 3,300 tents of ten covers, bred to be slow and free to flip. The slowest that was
+  bred took 0.07 s.
+- Delete, Undo, W and Escape during a drag in the list, keys after a button disables itself, Caps
+  Lock, a row dragged by touch, and double clicks on "Do it for me" and "On to".
+- Blocked storage, a save that's cut short, and Undo in a tab that was frozen, or brought back by
+  Back, after another tab's move.
