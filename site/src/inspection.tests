@@ -1,5 +1,5 @@
 import test_tabs { BrowserTab, css, open_tab }
-import ./playing { chosen, drag, lay, leaks, open_camp, point_at }
+import ./playing { chosen, drag, is_in_sight, lay, leaks, open_camp, point_at, title }
 
 with test_tabs
 
@@ -13,9 +13,6 @@ fn open_in_rain(title: Str) -> BrowserTab {
 fn choose_leak(tab: BrowserTab, number: Int) {
   tab.click(css(".leaks li:nth-child({number}) button"))
 }
-
-// It's empty while the side view is closed.
-fn title(tab: BrowserTab) -> Text { tab.texts(css("#side-title")).join("") }
 
 fn strips(tab: BrowserTab) -> List<Text> { tab.texts(css("#side-view li")) }
 fn sentence(tab: BrowserTab) -> Text { tab.texts(css("#over-leak")).join("") }
@@ -156,14 +153,6 @@ test "a finger on a phone may miss a number by a little" {
   tab.finger_down(css("#board"), x + 18.0, y)
   tab.finger_up()
   expect title(tab) == "Leak 4, from the side"
-}
-
-// All of it is in a window of this height, and none of it is behind the board.
-fn is_in_sight(tab: BrowserTab, selector: Str, height: F64) -> Bool {
-  (box, board) = (tab.bounding_box(css(selector)), tab.bounding_box(css("#board")))
-  is_clear =
-    selector == "#board" or box.y >= board.y + board.height or box.x >= board.x + board.width
-  is_clear and box.y > -1.0 and box.y + box.height < height + 1.0
 }
 
 test "all seven of the hurried pitch's leaks show on a laptop, and so does the side view" {

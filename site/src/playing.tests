@@ -1,11 +1,22 @@
 // Helpers for page tests. Points are on the unrolled cone, with the peak at (0, 0).
 import test_tabs { BrowserTab, TestColor, css, open_tab, wait }
 
-pub fn open_camp(title: Str) -> BrowserTab {
+pub fn open_camp(camp: Str) -> BrowserTab {
   tab = open_tab("/")
   tab.resize(1280, 800)
   tab.set_frame_rate(4)
-  tab.click(title)
+  tab.click(camp)
+  tab
+}
+
+// It's scrolled to the top, and a shower reaches the ground at once.
+pub fn open_by_touch(camp: Str, width: Int, height: Int) -> BrowserTab {
+  tab = test_tabs.open_blank_tab()
+  tab.add_touch_screen()
+  tab.resize(width, height)
+  tab.set_reduced_motion(true)
+  tab.visit("/")
+  tab.tap(camp)
   tab
 }
 
@@ -29,6 +40,12 @@ pub fn drag(tab: BrowserTab, from: (F64, F64), to: (F64, F64)) {
   press_at(tab, from.0, from.1)
   point_at(tab, to.0, to.1)
   tab.pointer_up()
+}
+
+pub fn tap_at(tab: BrowserTab, x: F64, y: F64) {
+  (across, down) = on_board(tab, x, y)
+  tab.finger_down(css("#board"), across, down)
+  tab.finger_up()
 }
 
 pub fn lay(tab: BrowserTab, cover: Str, x: F64, y: F64) {
@@ -77,6 +94,17 @@ pub fn shower(tab: BrowserTab) {
 pub fn verdict(tab: BrowserTab) -> Text { tab.texts(css("#verdict")).join("") }
 
 pub fn leaks(tab: BrowserTab) -> List<Text> { tab.texts(css(".leaks .cause")) }
+
+// It's empty while the side view is closed.
+pub fn title(tab: BrowserTab) -> Text { tab.texts(css("#side-title")).join("") }
+
+// All of it is in a window of this height, and none of it is behind the board.
+pub fn is_in_sight(tab: BrowserTab, selector: Str, height: F64) -> Bool {
+  (box, board) = (tab.bounding_box(css(selector)), tab.bounding_box(css("#board")))
+  is_clear =
+    selector == "#board" or box.y >= board.y + board.height or box.x >= board.x + board.width
+  is_clear and box.y > -1.0 and box.y + box.height < height + 1.0
+}
 
 // Covers the first camp's tent, but with the lower cover on the outside.
 pub fn lap_wrongly(tab: BrowserTab) {

@@ -1,0 +1,40 @@
+// Taps on a touch screen.
+import test_tabs { BrowserTab, css }
+import ./playing { chosen, coverage, is_in_sight, layers, open_by_touch, tap_at, title }
+
+with test_tabs
+
+// Where an upright phone has the hurried pitch's numbers, and the cover that each leak blames.
+const numbers: List<(F64, F64, Text)> = [
+  (196.0, 11.0, "Brown hide"),
+  (-208.0, 41.0, "Brown hide"),
+  (-82.0, 324.0, "Olive canvas"),
+  (67.0, 355.0, "Olive canvas"),
+  (27.0, 189.0, "Red blanket"),
+  (60.0, 219.0, "Tawny hide"),
+  (158.0, 112.0, "Brown hide"),
+]
+
+fn scroll_to_top(tab: BrowserTab) { tab.scroll_by(css("#board"), 0.0, -5000.0) }
+
+test "a tap on a leak's number opens its side view and does no more, on a short phone" {
+  set_time_limit(120s)
+  (width, height) = each((320, 568), (360, 640), (375, 667), (390, 664))
+  tab = open_by_touch("A Hurried Pitch", width, height)
+  tab.tap("Test shower")
+  for at, (x, y, blamed) in numbers {
+    tab.press("escape")
+    scroll_to_top(tab)
+    tap_at(tab, x, y)
+    expect tab.is_disabled("Undo") and tab.count(css(".flipped")) == 0
+    expect layers(tab).map(name => name.cut(' ').0).join(" ")
+      == "Brown Olive Red Tawny Ochre White Cream Blue"
+    expect title(tab) == "Leak {at + 1}, from the side" and chosen(tab).starts_with(blamed)
+    expect is_in_sight(tab, "#side-view", F64(height))
+    if at < 6 { tab.tap("Close the side view") }
+  }
+
+  expect chosen(tab) == "Brown hide turned 90°"
+  tab.tap("Take off")
+  expect layers(tab)[0] == "Olive canvas" and coverage(tab) == "95% covered"
+}
