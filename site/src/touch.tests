@@ -1,6 +1,7 @@
 // Taps on a touch screen.
 import test_tabs { BrowserTab, css }
 import ./playing { chosen, coverage, is_in_sight, layers, open_by_touch, tap_at, title }
+import ./rules/cone { Spot }
 
 with test_tabs
 
@@ -37,4 +38,33 @@ test "a tap on a leak's number opens its side view and does no more, on a short 
   expect chosen(tab) == "Brown hide turned 90°"
   tab.tap("Take off")
   expect layers(tab)[0] == "Olive canvas" and coverage(tab) == "95% covered"
+}
+
+type Width = Int where 320 <= it <= 1400
+type Height = Int where 320 <= it <= 1200
+type Scroll = Int where 0 <= it <= 400
+
+// What's saved, and every control but those that follow the chosen cover and the chosen leak.
+fn all_but_the_choice(tab: BrowserTab) -> (Text?, List<Text>) {
+  controls = "header button:enabled, header [aria-pressed=true], .layers li, .report, dialog"
+  (tab.stored(:local, "herders-tent"), tab.texts(css(controls)))
+}
+
+test "in any window, a tap on the board changes nothing but what's chosen" (
+  width: Width,
+  height: Height,
+  scroll: Scroll,
+  elsewhere: Spot,
+) {
+  set_time_limit(120s)
+  tab = open_by_touch("A Hurried Pitch", width, height)
+  tab.tap("Test shower")
+  before = all_but_the_choice(tab)
+  other = cone.unrolled(F64(cone.run_bearing(elsewhere.run)), cone.step_depth(elsewhere.step))
+  for (x, y) in numbers.map(((x, y, _)) => (x, y)) + [(other.x, other.y)] {
+    scroll_to_top(tab)
+    tab.scroll_by(css("#board"), 0.0, F64(scroll))
+    tap_at(tab, x, y)
+    expect all_but_the_choice(tab) == before
+  }
 }

@@ -1,0 +1,56 @@
+#!/usr/bin/env node
+// A page test's finger is a point. A real one is broad, and the browser gives its tap to the
+// likeliest control that it overlaps.
+import assert from "node:assert/strict";
+import { withChromium } from "./support/chromium.mjs";
+
+// Notes each press that reaches anything but the board, and keeps it from doing any harm.
+function noteStrayPresses() {
+  window.strays = [];
+  for (const name of ["pointerdown", "click"]) {
+    addEventListener(name, event => {
+      if (!event.isTrusted || event.target.id === "board") return;
+      strays.push(event.target.closest("button")?.outerHTML ?? event.target.tagName);
+      event.stopPropagation();
+    }, true);
+  }
+}
+
+// The points just inside the board's edge that are nearest to each button round it.
+function pointsBesideButtons() {
+  const board = document.querySelector("#board").getBoundingClientRect();
+  const within = (value, low, high) => Math.min(Math.max(value, low + 1), high - 1);
+  return [...document.querySelectorAll("button")]
+    .map(button => button.getBoundingClientRect())
+    .filter(box => box.bottom > board.top - 30 && box.top < board.bottom + 30)
+    .filter(box => box.right > board.left - 30 && box.left < board.right + 30)
+    .map(box => [
+      within(box.x + box.width / 2, board.left, board.right),
+      within(box.y + box.height / 2, board.top, board.bottom),
+    ]);
+}
+
+await withChromium([], async browser => {
+  for (const [width, height] of [[320, 568], [390, 844], [844, 390], [820, 1180], [1180, 820]]) {
+    const tab = await browser.open({ width, height, touch: true, first: noteStrayPresses });
+    await tab.click("Hint");
+    let taps = 0;
+
+    // On an upright phone, this brings the tools and then the sledge under the board's edge.
+    for (const scroll of width < 400 ? [0, 215, 260, 330] : [0]) {
+      await tab.run(top => scrollTo(0, top), scroll);
+      for (const point of await tab.run(pointsBesideButtons)) {
+        for (const radius of [8, 25]) {
+          await tab.click("Red blanket");
+          await tab.touch([point], radius);
+          taps += 1;
+          const where = `at ${point}, with a radius of ${radius}, in ${width} by ${height}`;
+          assert.deepEqual(await tab.run(() => strays), [], `A tap on the board went astray ${where}.`);
+        }
+      }
+    }
+
+    assert.ok(taps > 0);
+    await tab.close();
+  }
+});
