@@ -51,6 +51,11 @@ Where the brief was silent, this is what was decided:
   a cover to spare, and each camp remembers the fewest that you've used. A shower stops when you
   leave the camp, and counts for no other.
 
+### Taps and drags
+
+A tap on the board never changes the tent, and never presses anything else. If a broad fingertip at
+the board's very edge also overlaps a button, its tap may do nothing.
+
 ### Flipping
 
 A flip mirrors the chosen cover about the line that runs down the slope through its move handle, so

@@ -4,16 +4,13 @@
 import assert from "node:assert/strict";
 import { withChromium } from "./support/chromium.mjs";
 
-// Notes each press that reaches anything but the board, and keeps it from doing any harm.
-function noteStrayPresses() {
-  window.strays = [];
-  for (const name of ["pointerdown", "click"]) {
-    addEventListener(name, event => {
-      if (!event.isTrusted || event.target.id === "board") return;
-      strays.push(event.target.closest("button")?.outerHTML ?? event.target.tagName);
-      event.stopPropagation();
-    }, true);
-  }
+// Notes each button that a finger presses.
+function notePresses() {
+  window.pressed = [];
+  addEventListener("click", event => {
+    const button = event.target.closest("button");
+    if (event.isTrusted && button) pressed.push(button.ariaLabel ?? button.textContent);
+  }, true);
 }
 
 // The points just inside the board's edge that are nearest to each button round it.
@@ -32,12 +29,12 @@ function pointsBesideButtons() {
 
 await withChromium([], async browser => {
   for (const [width, height] of [[320, 568], [390, 844], [844, 390], [820, 1180], [1180, 820]]) {
-    const tab = await browser.open({ width, height, touch: true, first: noteStrayPresses });
+    const tab = await browser.open({ width, height, touch: true, first: notePresses });
     await tab.click("Hint");
     let taps = 0;
 
     // On an upright phone, this brings the tools and then the sledge under the board's edge.
-    for (const scroll of width < 400 ? [0, 215, 260, 330] : [0]) {
+    for (const scroll of width < 400 ? [0, 260, 330, 400] : [0]) {
       await tab.run(top => scrollTo(0, top), scroll);
       for (const point of await tab.run(pointsBesideButtons)) {
         for (const radius of [8, 25]) {
@@ -45,7 +42,8 @@ await withChromium([], async browser => {
           await tab.touch([point], radius);
           taps += 1;
           const where = `at ${point}, with a radius of ${radius}, in ${width} by ${height}`;
-          assert.deepEqual(await tab.run(() => strays), [], `A tap on the board went astray ${where}.`);
+          assert.deepEqual(await tab.run(() => pressed), [], `A tap on the board went astray ${where}.`);
+          assert.ok(await tab.isDisabled("Undo"), `A tap on the board changed the tent ${where}.`);
         }
       }
     }

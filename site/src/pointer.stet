@@ -1,4 +1,5 @@
 // Follows the one pointer that's dragging a cover, whether it began on the board or the sledge.
+import browser
 import page
 import vectors { vec2 }
 import ./game
@@ -15,6 +16,9 @@ const slack = 4.0
 var dragging_id = 0
 var pressed_at = vec2(0.0, 0.0)
 var pressed_on_board: Point? = none
+
+// This goes by the place, since a browser sends a broad fingertip's events to any button nearby.
+var landed_on_board = false
 
 // The part of a degree that the wheel has turned, and the cover hasn't yet.
 var wheel_left_over = 0.0
@@ -57,7 +61,7 @@ fn on_handle(point: Point, reach: F64) -> Hand? {
 }
 
 pub fn press_sledge(cover: Int, event: PointerEvent) {
-  if is_free(event) {
+  if is_free(event) and not @landed_on_board {
     begin(Hand.from_sledge(cover, game.kit.covers[cover].askew), event)
   }
 }
@@ -116,4 +120,15 @@ task cancel_on_leaving {
     await Window.wait_for(["blur"])
     game.cancel_hold()
   }
+}
+
+// A touch that lands on the board mustn't end in a click. That would go to whatever is under the
+// finger by then, and opening a leak may have scrolled a button there.
+task keep_taps_on_the_board {
+  document.on_pointerdown(event => {
+    @landed_on_board = document.element_from_point(event.client_x, event.client_y)?.id == "board"
+  }, capture: true)
+
+  document.on_touchend(event => if @landed_on_board { event.prevent_default() }, capture: true)
+  await until false
 }

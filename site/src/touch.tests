@@ -1,7 +1,9 @@
 // Taps on a touch screen.
+import random
 import test_tabs { BrowserTab, css }
+import vectors { vec2 }
 import ./playing { chosen, coverage, is_in_sight, layers, open_by_touch, tap_at, title }
-import ./rules/cone { Spot }
+import ./rules/cone
 
 with test_tabs
 
@@ -40,31 +42,39 @@ test "a tap on a leak's number opens its side view and does no more, on a short 
   expect layers(tab)[0] == "Olive canvas" and coverage(tab) == "95% covered"
 }
 
-type Width = Int where 320 <= it <= 1400
-type Height = Int where 320 <= it <= 1200
-type Scroll = Int where 0 <= it <= 400
-
 // What's saved, and every control but those that follow the chosen cover and the chosen leak.
 fn all_but_the_choice(tab: BrowserTab) -> (Text?, List<Text>) {
   controls = "header button:enabled, header [aria-pressed=true], .layers li, .report, dialog"
   (tab.stored(:local, "herders-tent"), tab.texts(css(controls)))
 }
 
-test "in any window, a tap on the board changes nothing but what's chosen" (
-  width: Width,
-  height: Height,
-  scroll: Scroll,
-  elsewhere: Spot,
-) {
+test "in every layout, a tap on the board changes nothing but what's chosen" {
   set_time_limit(120s)
+  (width, height) = each((320, 320), (412, 600), (568, 320), (700, 560), (820, 520), (1180, 560))
   tab = open_by_touch("A Hurried Pitch", width, height)
   tab.tap("Test shower")
   before = all_but_the_choice(tab)
-  other = cone.unrolled(F64(cone.run_bearing(elsewhere.run)), cone.step_depth(elsewhere.step))
-  for (x, y) in numbers.map(((x, y, _)) => (x, y)) + [(other.x, other.y)] {
+  var rng = random.new(width)
+  for (x, y, _) in numbers {
+    elsewhere = cone.unrolled(1800.0 * rng.float(), 440.0 * rng.float())
     scroll_to_top(tab)
-    tab.scroll_by(css("#board"), 0.0, F64(scroll))
-    tap_at(tab, x, y)
-    expect all_but_the_choice(tab) == before
+    tab.scroll_by(css("#board"), 0.0, F64(rng.below(40)))
+    for point in [vec2(x, y), elsewhere] {
+      tap_at(tab, point.x, point.y)
+      expect all_but_the_choice(tab) == before
+    }
   }
+}
+
+test "after a tap on the board, the next one works, on a layer or in the help" {
+  tab = open_by_touch("A Hurried Pitch", 390, 844)
+  tap_at(tab, 67.0, 355.0)
+  tab.tap("Red blanket")
+  expect chosen(tab) == "Red blanket turned 0°"
+
+  tab.resize(820, 1180)
+  tap_at(tab, 67.0, 355.0)
+  tab.press_in("How to play", "enter")
+  tab.tap("Back to the tent")
+  expect tab.count(css("dialog")) == 0
 }

@@ -89,6 +89,7 @@ async function open(sendToBrowser, url, { width, height, touch = false, first = 
     settle,
     box: selector => run(it => document.querySelector(it).getBoundingClientRect().toJSON(), selector),
     texts: selector => run(it => [...document.querySelectorAll(it)].map(match => match.textContent), selector),
+    isDisabled: label => run(it => document.querySelector(`[aria-label="${it}"]`).disabled, label),
     close: () => sendToBrowser("Target.disposeBrowserContext", context),
 
     async click(label) {
