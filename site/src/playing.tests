@@ -42,10 +42,15 @@ pub fn drag(tab: BrowserTab, from: (F64, F64), to: (F64, F64)) {
   tab.pointer_up()
 }
 
-pub fn tap_at(tab: BrowserTab, x: F64, y: F64) {
-  (across, down) = on_board(tab, x, y)
-  tab.finger_down(css("#board"), across, down)
+// Lands a finger, moves it to each of these many pixels from there, and lifts it.
+pub fn touch(tab: BrowserTab, target: Str, landing: (F64, F64), slips: [(F64, F64)] = []) {
+  tab.finger_down(target, landing.0, landing.1)
+  for (right, down) in slips { tab.finger_move(target, landing.0 + right, landing.1 + down) }
   tab.finger_up()
+}
+
+pub fn tap_at(tab: BrowserTab, x: F64, y: F64, slips: [(F64, F64)] = []) {
+  touch(tab, css("#board"), on_board(tab, x, y), slips: slips)
 }
 
 pub fn lay(tab: BrowserTab, cover: Str, x: F64, y: F64) {

@@ -2,7 +2,7 @@
 import random
 import test_tabs { BrowserTab, css }
 import vectors { vec2 }
-import ./playing { chosen, coverage, is_in_sight, layers, open_by_touch, tap_at, title }
+import ./playing { chosen, coverage, is_in_sight, layers, open_by_touch, tap_at, title, touch }
 import ./rules/cone
 
 with test_tabs
@@ -17,6 +17,8 @@ const numbers: List<(F64, F64, Text)> = [
   (60.0, 219.0, "Tawny hide"),
   (158.0, 112.0, "Brown hide"),
 ]
+
+fn saved(tab: BrowserTab) -> Text? { tab.stored(:local, "herders-tent") }
 
 fn scroll_to_top(tab: BrowserTab) { tab.scroll_by(css("#board"), 0.0, -5000.0) }
 
@@ -45,7 +47,7 @@ test "a tap on a leak's number opens its side view and does no more, on a short 
 // What's saved, and every control but those that follow the chosen cover and the chosen leak.
 fn all_but_the_choice(tab: BrowserTab) -> (Text?, List<Text>) {
   controls = "header button:enabled, header [aria-pressed=true], .layers li, .report, dialog"
-  (tab.stored(:local, "herders-tent"), tab.texts(css(controls)))
+  (saved(tab), tab.texts(css(controls)))
 }
 
 test "in every layout, a tap on the board changes nothing but what's chosen" {
@@ -77,4 +79,50 @@ test "after a tap on the board, the next one works, on a layer or in the help" {
   tab.press_in("How to play", "enter")
   tab.tap("Back to the tent")
   expect tab.count(css("dialog")) == 0
+}
+
+test "a tap on the sledge that slips lays a cover just as a still one does" {
+  set_time_limit(120s)
+  tab = open_by_touch("Calving Ground", 390, 844)
+  touch(tab, "Lay Fawn hide", (30.0, 30.0))
+  still = saved(tab)
+  for slip in [5.0, 9.0] {
+    tab.tap("Undo")
+    expect tab.is_disabled("Start over") and tab.is_disabled("Undo")
+    touch(tab, "Lay Fawn hide", (30.0, 30.0), slips: [(slip, 0.0)])
+    expect saved(tab) == still and chosen(tab) == "Fawn hide turned 0°"
+    expect playing.sledge(tab) == ["Ochre canvas"]
+  }
+
+  tab.tap("Undo")
+  expect tab.is_disabled("Start over") and tab.is_disabled("Undo")
+}
+
+test "a tap on a number that slips opens its leak, or with no shower only chooses the cover" {
+  set_time_limit(120s)
+  tab = open_by_touch("A Hurried Pitch", 390, 844)
+  slip = each(5.0, 9.0)
+  tap_at(tab, 67.0, 355.0, slips: [(slip, 0.0)])
+  expect chosen(tab) == "Olive canvas turned 0°" and tab.is_disabled("Undo")
+  tab.press("escape")
+  tab.tap("Test shower")
+  tap_at(tab, 67.0, 355.0, slips: [(slip, 0.0)])
+  expect title(tab) == "Leak 4, from the side" and tab.is_disabled("Undo")
+}
+
+test "a finger that has gone further can come back to move a cover as little as a mouse can" {
+  set_time_limit(120s)
+  tab = open_by_touch("A Hurried Pitch", 390, 844)
+  tab.tap("Test shower")
+  tap_at(tab, 67.0, 355.0, slips: [(30.0, 0.0), (5.0, 0.0)])
+  expect title(tab) == "" and tab.is_enabled("Undo") and chosen(tab) == "Olive canvas turned 0°"
+  by_finger = saved(tab)
+  tab.tap("Undo")
+  tab.press("escape")
+
+  (across, down) = playing.on_board(tab, 67.0, 355.0)
+  playing.press_at(tab, 67.0, 355.0)
+  tab.point_at(css("#board"), across + 5.0, down)
+  tab.pointer_up()
+  expect title(tab) == "" and saved(tab) == by_finger
 }
