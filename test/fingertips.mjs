@@ -1,6 +1,6 @@
 #!/usr/bin/env node
-// A page test's finger is a point. A real one is broad, and the browser gives its tap to the
-// likeliest control that it overlaps.
+// What a page test's finger can't do. A real one is broad, so the browser gives its tap to the
+// likeliest control that it overlaps, and browsers differ on how far it may slip.
 import assert from "node:assert/strict";
 import { withChromium } from "./support/chromium.mjs";
 
@@ -51,4 +51,12 @@ await withChromium([], async browser => {
     assert.ok(taps > 0);
     await tab.close();
   }
+});
+
+// Android sends no click after a slip of more than eight pixels, so the sledge can't wait for one.
+await withChromium(["--touch-slop-distance=8"], async browser => {
+  const tab = await browser.open({ width: 390, height: 844, touch: true });
+  const { x, y } = await tab.box(`[aria-label="Lay Fawn hide"]`);
+  await tab.touch([[x + 30, y + 30], [x + 39, y + 30]]);
+  assert.deepEqual(await tab.texts(".sledge small"), ["Ochre canvas"]);
 });

@@ -3,7 +3,9 @@ import random
 import test_tabs { BrowserTab, css }
 import vectors { vec2 }
 import ./playing { chosen, coverage, is_in_sight, layers, open_by_touch, tap_at, title, touch }
+import ./rules/camp { Camp }
 import ./rules/cone
+import ./rules/hand
 
 with test_tabs
 
@@ -125,4 +127,57 @@ test "a finger that has gone further can come back to move a cover as little as 
   tab.point_at(css("#board"), across + 5.0, down)
   tab.pointer_up()
   expect title(tab) == "" and saved(tab) == by_finger
+}
+
+// Each is a finger's path, in pixels from where it landed.
+const taps: List<List<(F64, F64)>> = [
+  [(10.0, 0.0)],
+  [(0.0, -10.0)],
+  [(-6.0, 8.0)],
+  [(7.0, 7.0), (-7.0, -7.0), (0.0, 9.0)],
+]
+
+const drags: List<List<(F64, F64)>> = [[(-8.0, 8.0), (0.0, 0.0)], [(0.0, 11.0), (0.0, 0.0)]]
+
+type Place = cover | knob | handle | hole_number | bare_number | off_the_tent | sledge
+
+// Makes one touch at Antler Holes, in a shower, with Cream canvas chosen. It gives what came of it,
+// and then puts everything back.
+fn outcome(tab: BrowserTab, place: Place, path: [(F64, F64)]) -> (Text?, Text, Text) {
+  tab.tap("Cream canvas")
+  scroll_to_top(tab)
+  pose = Camp.rut.kit().start.layers[0].pose
+  point = match place {
+    :cover => vec2(-170.0, 300.0)
+    :knob => hand.knob(pose)
+    :handle => hand.middle(pose)
+    :hole_number => vec2(-244.0, 179.0)
+    :bare_number => vec2(108.0, 188.0)
+    :off_the_tent => vec2(400.0, 400.0)
+    :sledge => vec2(0.0, 0.0)
+  }
+
+  if place == :sledge {
+    touch(tab, "Lay White bark", (30.0, 30.0), slips: path)
+  } else {
+    tap_at(tab, point.x, point.y, slips: path)
+  }
+
+  found = (if tab.is_enabled("Undo") { saved(tab) } else { none }, chosen(tab), title(tab))
+  for key in ["ctrl+z", "r", "r"] { tab.press(key) }
+  found
+}
+
+test "wherever it lands, a finger is a still one up to ten pixels, and a drag beyond that" {
+  set_time_limit(120s)
+  place = each(Place.all)
+  tab = open_by_touch("Antler Holes", 390, 844)
+  tab.press("r")
+  still = outcome(tab, place, [])
+  expect (still.0 is not none) == (place == :sledge)
+  expect (still.2 != "") == (place is :hole_number | :bare_number)
+  for path in taps { expect outcome(tab, place, path) == still }
+
+  // These end where they began, so they neither change the tent nor open a leak.
+  for path in drags { expect outcome(tab, place, path) is (none, _, "") }
 }

@@ -85,6 +85,16 @@ test "a second finger doesn't spin or stop the standing tent, whether it rests, 
   expect view_of_tent(tab) == expected
 }
 
+test "a finger only turns the standing tent once it has gone more than ten pixels" {
+  set_time_limit(120s)
+  tab = playing.open_by_touch("Calving Ground", 1280, 800)
+  still = view_of_tent(tab)
+  playing.touch(tab, css("#tent"), (100.0, 100.0), slips: [(-6.0, 8.0), (10.0, 0.0)])
+  expect view_of_tent(tab) == still
+  playing.touch(tab, css("#tent"), (100.0, 100.0), slips: [(30.0, 0.0), (10.0, 0.0)])
+  expect view_of_tent(tab) != still
+}
+
 test "the sky is light at calving time, and dark in the polar night" {
   tab = open_camp("Calving Ground")
   expect tab.color_at(css("#tent"), 20.0, 4.0).b > 150
