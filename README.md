@@ -56,6 +56,10 @@ Where the brief was silent, this is what was decided:
 A tap on the board never changes the tent, and never presses anything else. If a broad fingertip at
 the board's very edge also overlaps a button, its tap may do nothing.
 
+On the board, the sledge and the standing tent, a finger that never gets more than ten pixels from
+where it landed does just what a still one does. Once it has gone further it's a drag, and can come
+back as near as you like. A mouse starts to move a cover after four pixels.
+
 ### Flipping
 
 A flip mirrors the chosen cover about the line that runs down the slope through its move handle, so

@@ -13,6 +13,12 @@ function notePresses() {
   }, true);
 }
 
+// An upright phone's board stays put, so any control can be brought up against its edge.
+function scrollUpToBoard(selector) {
+  const box = it => document.querySelector(it).getBoundingClientRect();
+  scrollBy(0, box(selector).top - box("#board").height - 3);
+}
+
 // The points just inside the board's edge that are nearest to each button round it.
 function pointsBesideButtons() {
   const board = document.querySelector("#board").getBoundingClientRect();
@@ -33,9 +39,8 @@ await withChromium([], async browser => {
     await tab.click("Hint");
     let taps = 0;
 
-    // On an upright phone, this brings the tools and then the sledge under the board's edge.
-    for (const scroll of width < 400 ? [0, 260, 330, 400] : [0]) {
-      await tab.run(top => scrollTo(0, top), scroll);
+    for (const selector of ["h1", `[aria-label="Flip"]`, ".sledge button"]) {
+      await tab.run(scrollUpToBoard, selector);
       for (const point of await tab.run(pointsBesideButtons)) {
         for (const radius of [8, 25]) {
           await tab.click("Red blanket");

@@ -11,11 +11,16 @@ import ./rules/hand { Hand }
 import ./weather
 
 // A press only becomes a drag after this many pixels, so that choosing a cover doesn't shift it.
-const slack = 4.0
+const mouse_slack = 4.0
 
-var dragging_id = 0
+// A browser rounds a finger's place, so a slip of just ten pixels can come as 10.00001.
+pub const finger_slack = 10.001
+
+// The pointer that made the latest press, until it's let go.
+var pressing_id: Int? = none
 var pressed_at = vec2(0.0, 0.0)
 var pressed_on_board: Point? = none
+var pressed_on_sledge: Int? = none
 
 // This goes by the place, since a browser sends a broad fingertip's events to any button nearby.
 var landed_on_board = false
@@ -36,14 +41,14 @@ pub fn press_board(event: PointerEvent) {
   found =
     on_handle(point, reach_of(event)) else Hand.on_cover(game.layout, game.kit.shapes(), point)
   @pressed_on_board = point
-  @dragged_to = none
-  if found is some(hand) { begin(hand, event) } else { game.choose(none) }
+  begin(event)
+  if found is some(hand) { game.take_hold(hand) } else { game.choose(none) }
 }
 
 // A click on a leak's number opens it. A drag that begins there moves the cover beneath.
 pub fn release_board(event: PointerEvent, sight: water.Sight) {
+  if event.id != @pressing_id { return }
   release(event)
-  if game.held is not none { return }
   point = @pressed_on_board.take() else return
   if not weather.is_raining or @dragged_to is not none { return }
   if water.leak_at(point, reach_of(event), weather.markers, sight) is some(at) {
@@ -61,9 +66,16 @@ fn on_handle(point: Point, reach: F64) -> Hand? {
 }
 
 pub fn press_sledge(cover: Int, event: PointerEvent) {
-  if is_free(event) and not @landed_on_board {
-    begin(Hand.from_sledge(cover, game.kit.covers[cover].askew), event)
-  }
+  @pressed_on_sledge = none
+  if not is_free(event) or @landed_on_board { return }
+  @pressed_on_sledge = cover
+  begin(event)
+  game.take_hold(Hand.from_sledge(cover, game.kit.covers[cover].askew))
+}
+
+// A tap doesn't wait for a click, since some browsers send none after less than a finger's slack.
+pub fn lift_finger_from_sledge(cover: Int) {
+  if @pressed_on_sledge == cover and @dragged_to is none { game.bring_from_sledge(cover) }
 }
 
 // A click lays a cover, unless it's only the end of a drag that came back to the sledge.
@@ -77,21 +89,27 @@ fn is_free(event: PointerEvent) -> Bool {
   event.button == 0 and not event.ctrl and game.held is none
 }
 
-fn begin(hand: Hand, event: PointerEvent) {
-  @dragging_id = event.id
+fn begin(event: PointerEvent) {
+  @pressing_id = event.id
   @pressed_at = vec2(event.client_x, event.client_y)
   @dragged_to = none
   @wheel_left_over = 0.0
   if page.rect("main") is some(box) { @height_at_press = box.height }
-  game.take_hold(hand)
 }
 
-fn is_dragging(event: PointerEvent) -> Bool { game.held is not none and event.id == @dragging_id }
+fn is_past_slack(event: PointerEvent) -> Bool {
+  distance = (vec2(event.client_x, event.client_y) - @pressed_at).length()
+  if event.touch {
+    distance > finger_slack
+  } else {
+    game.held is not none and distance >= mouse_slack
+  }
+}
 
 pub fn move(event: PointerEvent) {
   at = vec2(event.client_x, event.client_y)
-  if not is_dragging(event) { return }
-  if @dragged_to is none and (at - @pressed_at).length() < slack { return }
+  if event.id != @pressing_id { return }
+  if @dragged_to is none and not is_past_slack(event) { return }
   @dragged_to = at
   box = page.rect("#board") else return
   game.move_hand(board.point_at(at.x - box.x, at.y - box.y, box.width))
@@ -107,11 +125,15 @@ pub fn wheel(event: PointerEvent) {
 }
 
 pub fn release(event: PointerEvent) {
-  if is_dragging(event) { game.let_go() }
+  if event.id != @pressing_id { return }
+  @pressing_id = none
+  if game.held is not none { game.let_go() }
 }
 
 pub fn cancel(event: PointerEvent) {
-  if is_dragging(event) { game.cancel_hold() }
+  if event.id != @pressing_id { return }
+  @pressing_id = none
+  game.cancel_hold()
 }
 
 // A button that's let go in another window may never be reported.

@@ -175,7 +175,9 @@ test "wherever it lands, a finger is a still one up to ten pixels, and a drag be
   tab.press("r")
   still = outcome(tab, place, [])
   expect (still.0 is not none) == (place == :sledge)
-  expect (still.2 != "") == (place is :hole_number | :bare_number)
+
+  // The move handle is within a fingertip's reach of the hole's number.
+  expect (still.2 != "") == (place is :handle | :hole_number | :bare_number)
   for path in taps { expect outcome(tab, place, path) == still }
 
   // These end where they began, so they neither change the tent nor open a leak.

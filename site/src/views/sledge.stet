@@ -18,6 +18,7 @@ pub view Sledge() {
         on.pointermove={pointer.move(event)}
         on.pointerup={pointer.release(event)}
         on.pointercancel={pointer.cancel(event)}
+        on.touchend.prevent={pointer.lift_finger_from_sledge(at)}
         on.click={pointer.click_sledge(at, event)}
       >
         <Thumbnail key={game.camp} cover={cover}/>

@@ -1,18 +1,21 @@
 import browser
 import icons { Icon }
+import vectors { vec2 }
 import ../game
 import ../paint/landscape
 import ../paint/sheet
 import ../paint/sky
 import ../paint/standing_tent { height, peak, width }
 import ../paint/surface { Pen }
-import ../rules/cone { Bearing }
+import ../pointer
+import ../rules/cone { Bearing, Point }
 import ../walk
 import ../weather
 import ./picture
 
-// Which pointer began a drag and where, and which side of the tent showed then.
-data Press { id: Int, x: F64, facing: Bearing }
+// Which pointer pressed and where, and which side of the tent showed then. A finger's press is a tap
+// until it has gone past its slack.
+data Press { id: Int, at: Point, facing: Bearing, is_tap: Bool }
 
 // The standing tent, which the player can walk round by dragging it.
 pub view Tent() {
@@ -35,13 +38,15 @@ pub view Tent() {
   fn begin_drag(event: PointerEvent) {
     if event.button != 0 or @press is not none { return }
     walk.walk_to.stop()
-    @press = Press { id: event.id, x: event.x, facing: walk.facing }
+    @press = Press { id: event.id, at: vec2(event.x, event.y), facing: walk.facing, is_tap: event.touch }
   }
 
   fn drag(event: PointerEvent) {
     from = @press else return
     if event.id != from.id { return }
-    tenths = (from.x - event.x) * 900.0 / event.width
+    if from.is_tap and (vec2(event.x, event.y) - from.at).length() <= pointer.finger_slack { return }
+    @press = Press { ..from, is_tap: false }
+    tenths = (from.at.x - event.x) * 900.0 / event.width
     walk.face(cone.wrap(from.facing + tenths.round().to_int_clamped(-90_000, 90_000)))
   }
 
