@@ -25,7 +25,8 @@ Chromium.
 Drag the standing tent to walk round it. Hint asks Grandmother, who starts from your tent. Each
 camp's tent is saved in the browser, and Undo lasts until you leave the camp or reload. Every tab
 shows the same journey, and a change in one ends the others' Undo and their showers. A move that's
-made in a tab that has fallen behind is dropped, and the newer tent is shown.
+made in a tab that has fallen behind is dropped, and the newer tent is shown. If the browser's
+graphics restart, every picture comes back by itself, and nothing is lost.
 
 ## The rules
 

@@ -29,7 +29,10 @@ const pictures = tab => tab.run(() => Promise.all([...document.querySelectorAll(
 async function restartGraphics(browser, tab) {
   const before = await tab.run(() => restorations);
   await browser.send("Browser.crashGpuProcess");
-  await until("the board is restored", async () => await tab.run(() => restorations) > before);
+  await until("every canvas is restored", () => tab.run(
+    it => restorations > it && [...canvases].every(canvas => !canvas.getContext("2d").isContextLost()),
+    before,
+  ));
   await tab.settle();
 }
 

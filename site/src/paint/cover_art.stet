@@ -10,14 +10,17 @@ import ./surface { Pen, add_line, add_ring, fill, glow, line, stroke }
 const shadow_room = 14.0
 
 // `corner` and `size` say where the picture goes, measured from the cover's middle.
-data Art { cover: Cover, canvas: HTMLCanvasElement, corner: Point, size: Point }
+data Art { cover: Cover, canvas: HTMLCanvasElement, corner: Point, size: Point, restarts: Int }
 
 // There's one for each color, and it's replaced when another camp has a cover of that color.
 var kept = Map<Tint, Art>()
 
 // Draws a cover with its middle at the pen's origin.
 pub fn draw(pen: Pen, cover: Cover) {
-  if @kept.get(cover.tint)?.cover != cover { @kept[cover.tint] = paint(cover) }
+  is_fresh = @kept.get(cover.tint) is some(last)
+    and last.cover == cover
+    and last.restarts == surface.restarts
+  if not is_fresh { @kept[cover.tint] = paint(cover) }
   art = @kept.get(cover.tint) else never
   pen.draw_image(art.canvas, art.corner.x, art.corner.y, art.size.x, art.size.y)
 }
@@ -38,6 +41,7 @@ fn paint(cover: Cover) -> Art {
   corner = low - vec2(shadow_room, shadow_room)
   size = high + vec2(shadow_room, shadow_room) - corner
   canvas = surface.blank(size.x, size.y)
+  surface.watch(cover.tint.word, canvas)
   pen = surface.wiped(canvas, size.x, -corner)
 
   // The shadow is what shows which cover lies over which.
@@ -55,7 +59,7 @@ fn paint(cover: Cover) -> Art {
 
   trace(pen, cover.shape)
   stroke(pen, shade(cover.tint, -26), 1.3)
-  Art { cover, canvas, corner, size }
+  Art { cover, canvas, corner, size, restarts: surface.restarts }
 }
 
 fn trace(pen: Pen, shape: Shape) {

@@ -16,15 +16,23 @@ const width = 2.0 * hem_depth
 const height = hem_depth + overlap
 
 var canvas = surface.blank(width, height)
-var painted: (List<Cover>, Layout)? = none
+var painted: (List<Cover>, Layout, Int)? = none
 
 // This goes up whenever the picture changes.
 pub var edition = 0
 
+task watch { surface.watch("sheet", @canvas) }
+
 // Paints the picture again, unless it already shows this.
 pub fn update(covers: List<Cover>, layout: Layout) {
-  if @painted is some(last) and last.1 == layout and last.0 == covers { return }
-  @painted = (covers, layout)
+  if @painted is some(last)
+      and last.1 == layout
+      and last.0 == covers
+      and last.2 == surface.restarts {
+    return
+  }
+
+  @painted = (covers, layout, surface.restarts)
   @edition += 1
 
   pen = surface.wiped(@canvas, width, vec2(hem_depth, overlap))

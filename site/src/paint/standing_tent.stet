@@ -18,6 +18,8 @@ const slice_width = 30
 var canvas = surface.blank(width, height)
 var painted: (Int, F64)? = none
 
+task watch { surface.watch("standing tent", @canvas) }
+
 pub fn draw(pen: Pen, facing: F64) {
   if @painted != (sheet.edition, facing) {
     @painted = (sheet.edition, facing)

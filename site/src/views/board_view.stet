@@ -14,6 +14,7 @@ pub view Board() {
 
   task paint {
     restart on @canvas.pixels_across,
+      surface.restarts,
       game.camp,
       game.layout,
       game.chosen,

@@ -13,8 +13,8 @@ import ../walk
 import ../weather
 import ./picture
 
-// Which pointer pressed and where, and which side of the tent showed then. A finger's press is a tap
-// until it has gone past its slack.
+// Which pointer pressed and where, and which side of the tent showed then. A finger's press is a
+// tap until it has gone past its slack.
 data Press { id: Int, at: Point, facing: Bearing, is_tap: Bool }
 
 // The standing tent, which the player can walk round by dragging it.
@@ -24,6 +24,7 @@ pub view Tent() {
 
   task paint {
     restart on @canvas.pixels_across,
+      surface.restarts,
       game.camp,
       game.layout,
       walk.facing,
@@ -38,13 +39,21 @@ pub view Tent() {
   fn begin_drag(event: PointerEvent) {
     if event.button != 0 or @press is not none { return }
     walk.walk_to.stop()
-    @press = Press { id: event.id, at: vec2(event.x, event.y), facing: walk.facing, is_tap: event.touch }
+    @press = Press {
+      id: event.id,
+      at: vec2(event.x, event.y),
+      facing: walk.facing,
+      is_tap: event.touch,
+    }
   }
 
   fn drag(event: PointerEvent) {
     from = @press else return
     if event.id != from.id { return }
-    if from.is_tap and (vec2(event.x, event.y) - from.at).length() <= pointer.finger_slack { return }
+    if from.is_tap and (vec2(event.x, event.y) - from.at).length() <= pointer.finger_slack {
+      return
+    }
+
     @press = Press { ..from, is_tap: false }
     tenths = (from.at.x - event.x) * 900.0 / event.width
     walk.face(cone.wrap(from.facing + tenths.round().to_int_clamped(-90_000, 90_000)))

@@ -5,15 +5,23 @@ import ../paint/surface
 import ../rules/cover { Cover }
 import ../rules/footprint
 
-// A small picture of a cover as it lies on the sledge. It's painted once, so give it a key.
+// A small picture of a cover as it lies on the sledge. It keeps its first cover, so give it a key.
 pub view Thumbnail(cover: Cover) {
   <canvas
     class="thumbnail"
     width="176"
     height="176"
     aria-hidden="true"
-    on.mount={paint(element, cover)}
+    on.mount={await keep_painted(element, cover)}
   ></canvas>
+}
+
+fn keep_painted(canvas: HTMLCanvasElement, cover: Cover) {
+  loop {
+    restarts = surface.restarts
+    paint(canvas, cover)
+    await until surface.restarts != restarts
+  }
 }
 
 fn paint(canvas: HTMLCanvasElement, cover: Cover) {
