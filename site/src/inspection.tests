@@ -1,5 +1,6 @@
 import test_tabs { BrowserTab, css, open_tab }
 import ./playing { chosen, drag, is_in_sight, lay, leaks, open_camp, point_at, title }
+import ./rules/cone
 
 with test_tabs
 
@@ -97,6 +98,70 @@ test "the side view follows a bare patch as it shrinks, until it's covered for g
   expect strips(tab) == ["Fawn hide"]
 
   lay(tab, "Ochre canvas", 150.0, 260.0)
+  expect title(tab) == "" and leaks(tab).size == 2
+}
+
+// Antler Holes, with the side view on the hole in Cream canvas, which the pointer has just taken.
+fn hold_holed_canvas() -> BrowserTab {
+  tab = open_in_rain("Antler Holes")
+  choose_leak(tab, 2)
+  point_round(tab, 0)
+  tab.pointer_down()
+  tab
+}
+
+// Points so many degrees to the right of a place on that canvas.
+fn point_round(tab: BrowserTab, degrees: Int) {
+  point = cone.unrolled(F64(500 + 10 * degrees), 340.0)
+  point_at(tab, point.x, point.y)
+}
+
+// Each move leaves the hole over some of where it was.
+fn drag_slowly_right(tab: BrowserTab) {
+  for degrees in 2..=20 by 2 { point_round(tab, degrees) }
+}
+
+test "a drag that changes nothing leaves the side view on its bare patch" {
+  set_time_limit(120s)
+  tab = hold_holed_canvas()
+  point_at(tab, -400.0, 400.0)
+  expect leaks(tab).size == 1
+  point_round(tab, 0)
+  tab.pointer_up()
+  expect leaks(tab).size == 2 and title(tab) == "Leak 2, from the side" and tab.is_disabled("Undo")
+
+  tab.pointer_down()
+  drag_slowly_right(tab)
+  tab.press("escape")
+  tab.pointer_up()
+  expect leaks(tab).size == 2 and title(tab) == "Leak 2, from the side" and tab.is_disabled("Undo")
+}
+
+test "the side view goes with a hole that's dragged slowly, and stays with it when it's let go" {
+  set_time_limit(120s)
+  tab = hold_holed_canvas()
+  drag_slowly_right(tab)
+  expect title(tab) == "Leak 2, from the side"
+  tab.pointer_up()
+  expect title(tab) == "Leak 2, from the side" and tab.is_enabled("Undo")
+
+  // The next drag starts from there.
+  tab.pointer_down()
+  point_at(tab, -400.0, 400.0)
+  tab.press("escape")
+  expect title(tab) == "Leak 2, from the side"
+}
+
+test "a side view stays closed if the shower is stopped, or the view closed, during a drag" {
+  set_time_limit(120s)
+  tab = hold_holed_canvas()
+  drag_slowly_right(tab)
+  stops_shower = each(true, false)
+  if stops_shower { tab.press("r") } else { tab.press_in("Close the side view", "enter") }
+  tab.press("escape")
+  tab.pointer_up()
+  expect title(tab) == ""
+  if stops_shower { tab.click("Test shower") }
   expect title(tab) == "" and leaks(tab).size == 2
 }
 
