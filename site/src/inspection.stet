@@ -2,14 +2,15 @@
 import ./game
 import ./rules/cone
 import ./rules/fault { Fault }
+import ./rules/watch { Watch }
 import ./walk
 import ./weather
 
-var fault: Fault? = none
+var watch: Watch? = none
 
 // Its place in the shower's list of leaks.
-pub live leak: Int? = if weather.is_raining and @fault is some(fault) {
-  fault.find(weather.shower.leaks, game.layout)
+pub live leak: Int? = if weather.is_raining and @watch is some(watch) {
+  watch.find(weather.shower.leaks, game.layout)
 } else {
   none
 }
@@ -18,8 +19,9 @@ pub live leak: Int? = if weather.is_raining and @fault is some(fault) {
 pub action open(at: Int) {
   restart if running
 
-  @fault = Fault.of(weather.shower.leaks[at], game.layout)
-  game.choose(if @fault is some(:lap(over, _)) { over } else { none })
+  @watch = Watch(weather.shower.leaks[at], game.layout)
+  fault = Fault.of(weather.shower.leaks[at], game.layout)
+  game.choose(if fault is :lap(over, _) { over } else { none })
   bearing = cone.run_bearing(weather.markers[at].run)
 
   // Choosing a cover starts a walk to its middle, which this has to come after.
@@ -28,14 +30,14 @@ pub action open(at: Int) {
   Window.scroll_into_view("side-view")
 }
 
-pub fn close() { @fault = none }
+pub fn close() { @watch = none }
 
 // A cover that's only held over a leak hasn't mended it yet.
 task follow {
   restart on game.layout, game.held is none, weather.is_raining
 
-  if @leak is some(at) {
-    @fault = Fault.of(weather.shower.leaks[at], game.layout)
+  if @leak is not none and edit @watch is some(watch) {
+    watch.follow(weather.shower.leaks, game.layout, game.held is not none)
   } else if game.held is none or not weather.is_raining {
     close()
   }

@@ -206,6 +206,15 @@ test "a number on bare poles can be clicked, even after a drag" {
   expect sentence(tab) == "No cover lies over this spot."
 }
 
+test "a drag that finds no cover to move opens no leak, though a click there may slip a little" {
+  tab = open_in_rain("Antler Holes")
+  choose_leak(tab, 2)
+  drag(tab, (109.0, 190.0), (160.0, 190.0))
+  expect title(tab) == "Leak 2, from the side"
+  drag(tab, (109.0, 190.0), (119.0, 190.0))
+  expect title(tab) == "Leak 1, from the side"
+}
+
 test "a finger on a phone may miss a number by a little" {
   tab = test_tabs.open_blank_tab()
   tab.add_touch_screen()

@@ -1,0 +1,38 @@
+// Keeps track of the leak that the side view is on, as the tent changes.
+import ./fault { Fault }
+import ./layout { Layout }
+import ./shower { Leak }
+
+// `settled` is the tent as it was when no cover was last being held.
+pub type Watch { settled: Layout, latest: Fault }
+
+pub fn Watch.new(leak: Leak, layout: Layout) -> Watch {
+  claim result.settled == layout
+
+  Watch { settled: layout, latest: Fault.of(leak, layout) }
+}
+
+// Which of the leaks it is now.
+pub fn Watch.find(self, leaks: [Leak], layout: Layout) -> Int? { @latest.find(leaks, layout) }
+
+pub fn Watch.follow(edit self, leaks: [Leak], layout: Layout, is_held: Bool) {
+  // No move of a drag, nor letting go of a tent that's as it was, changes which leak that tent
+  // shows.
+  claim if is_held or layout == old @settled {
+    @settled == old @settled
+      and every before: List<Leak> { @find(before, @settled) == (old self).find(before, @settled) }
+  }
+
+  // Any other tent goes by where the leak was last seen.
+  claim if (old self).find(leaks, layout) is some(at) {
+    (is_held or @settled == layout) and every next: Layout {
+      every after: List<Leak> {
+        next == @settled or @find(after, next) == Fault.of(leaks[at], layout).find(after, next)
+      }
+    }
+  }
+
+  at = @find(leaks, layout) else return
+  @latest = Fault.of(leaks[at], layout)
+  if not is_held { @settled = layout }
+}
