@@ -59,7 +59,8 @@ the board's very edge also overlaps a button, its tap may do nothing.
 
 On the board, the sledge and the standing tent, a finger that never gets more than ten pixels from
 where it landed does just what a still one does. Once it has gone further it's a drag, and can come
-back as near as you like. A mouse starts to move a cover after four pixels.
+back as near as you like. A mouse starts to move a cover after four pixels. With no cover to move,
+it has a finger's ten, so a drag from a number on bare poles opens nothing.
 
 ### Flipping
 
@@ -83,6 +84,10 @@ outermost first.
 It stays with the same pair of covers, or with the bare patch that overlaps the last one most. It
 closes when that leak is gone, when the shower stops, or when you close it, and Undo doesn't open it
 again. A leak that's only gone while a cover is being held comes back with its view.
+
+A drag that leaves the tent as it was leaves the side view as it was, whether the cover is brought
+back or the drag is canceled. If you stop the shower or close the view during a drag, it stays
+closed.
 
 ### Grandmother
 

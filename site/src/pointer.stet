@@ -97,13 +97,10 @@ fn begin(event: PointerEvent) {
   if page.rect("main") is some(box) { @height_at_press = box.height }
 }
 
+// A mouse only needs its finer slack when it has a cover to move.
 fn is_past_slack(event: PointerEvent) -> Bool {
   distance = (vec2(event.client_x, event.client_y) - @pressed_at).length()
-  if event.touch {
-    distance > finger_slack
-  } else {
-    game.held is not none and distance >= mouse_slack
-  }
+  if event.touch or game.held is none { distance > finger_slack } else { distance >= mouse_slack }
 }
 
 pub fn move(event: PointerEvent) {

@@ -3,17 +3,21 @@ import ./fault { Fault }
 import ./layout { Layout }
 import ./shower { Leak }
 
-// `settled` is the tent as it was when no cover was last being held.
-pub type Watch { settled: Layout, latest: Fault }
+// `settled` is the tent as it was when no cover was last being held, and `at_rest` is the leak on
+// that tent. `latest` goes on with it through a drag, which may yet come to nothing.
+pub type Watch { settled: Layout, at_rest: Fault, latest: Fault }
 
 pub fn Watch.new(leak: Leak, layout: Layout) -> Watch {
   claim result.settled == layout
 
-  Watch { settled: layout, latest: Fault.of(leak, layout) }
+  fault = Fault.of(leak, layout)
+  Watch { settled: layout, at_rest: fault, latest: fault }
 }
 
 // Which of the leaks it is now.
-pub fn Watch.find(self, leaks: [Leak], layout: Layout) -> Int? { @latest.find(leaks, layout) }
+pub fn Watch.find(self, leaks: [Leak], layout: Layout) -> Int? {
+  if layout == @settled { @at_rest.find(leaks, layout) } else { @latest.find(leaks, layout) }
+}
 
 pub fn Watch.follow(edit self, leaks: [Leak], layout: Layout, is_held: Bool) {
   // No move of a drag, nor letting go of a tent that's as it was, changes which leak that tent
@@ -34,5 +38,5 @@ pub fn Watch.follow(edit self, leaks: [Leak], layout: Layout, is_held: Bool) {
 
   at = @find(leaks, layout) else return
   @latest = Fault.of(leaks[at], layout)
-  if not is_held { @settled = layout }
+  if not is_held and layout != @settled { self = Watch(leaks[at], layout) }
 }
