@@ -29,3 +29,35 @@ test "on an upright tablet, the line under the board fits, and the buttons stay 
   expect_line_to_fit(tab, width)
   expect flip_button(tab) == before and not tab.overflows_horizontally(css("html"))
 }
+
+// Widths in steps, and on both sides of each place where the page's layout changes.
+fn windows() -> List<(Int, Int)> {
+  widths = List.filled_by(28, step => 320 + 40 * step) + [801, 1100, 1101, 1920]
+  widths.map(width => (width, 1180))
+    + widths.filter(width => width <= 1101).map(width => (width, 300))
+}
+
+test "at any width the line fits, and the buttons stay put from its shortest words to its longest" {
+  set_time_limit(120s)
+  tab = if each(true, false) {
+    open_by_touch("A Hurried Pitch", 1280, 800)
+  } else {
+    playing.open_camp("A Hurried Pitch")
+  }
+
+  var places = List<(F64, F64)>()
+  for (width, height) in windows() {
+    tab.resize(width, height)
+    expect_line_to_fit(tab, width)
+    places.push(flip_button(tab))
+  }
+
+  tab.click("Cream canvas")
+  for key in ["f", "q"] { tab.press(key) }
+  expect chosen(tab) == "Cream canvas turned 345°, flipped"
+  for at, (width, height) in windows() {
+    tab.resize(width, height)
+    expect_line_to_fit(tab, width)
+    expect flip_button(tab) == places[at]
+  }
+}
