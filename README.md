@@ -62,6 +62,11 @@ where it landed does just what a still one does. Once it has gone further it's a
 back as near as you like. A mouse starts to move a cover after four pixels. With no cover to move,
 it has a finger's ten, so a drag from a number on bare poles opens nothing.
 
+### The line under the board
+
+At any width from 320 pixels up, it takes two rows at most and is wholly on the screen, and the
+buttons stay put as its words change. It goes above them when there's no room beside them.
+
 ### Flipping
 
 A flip mirrors the chosen cover about the line that runs down the slope through its move handle, so

@@ -54,8 +54,13 @@ canvas { display: block; width: 100% }
 #board.holding { cursor: grabbing }
 
 .tools { display: flex; flex: none; align-items: center; justify-content: center; gap: 6px }
-#chosen { width: 15.5rem; color: var(--muted-foreground); line-height: 1rem }
+.work > .tools { container-type: inline-size; flex-wrap: wrap }
+#chosen { flex: 1; max-width: 15.5rem; color: var(--muted-foreground); line-height: 1rem }
 #chosen strong { color: var(--foreground) }
+
+/* With no room beside the buttons, the line goes above them. If it may need two rows there, it always has two, so that they stay put. */
+@container (max-width: 40em) { #chosen { flex-basis: 100%; max-width: none; text-align: center } }
+@container (max-width: 18.5em) { #chosen { min-height: 2rem; align-content: center } }
 
 #side-view { --row: 20px; display: grid; grid-template: "cut title close" auto "cut words words" 1fr / minmax(0, 1fr) 10rem 2rem; align-items: start; gap: 0 12px; padding: 6px 6px 6px 12px }
 #side-view h3 { grid-area: title; align-self: center; font-size: 1rem; white-space: nowrap }
@@ -166,7 +171,7 @@ dialog.help p { color: var(--foreground) }
   .story { min-height: 3em; margin-top: 4px }
   .tools { flex-wrap: wrap; gap: 4px }
   .tools button:not(.icon) { gap: 4px; padding-inline: 7px }
-  #chosen { width: 100%; text-align: center }
+  #chosen { flex-basis: 100%; max-width: none; text-align: center }
   #side-view { grid-template: "title close" "words words" "cut cut" / minmax(0, 1fr) auto; scroll-margin-top: 4.5rem }
   .sledge:not(:has(button)) { min-height: 0 }
 
