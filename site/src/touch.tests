@@ -183,3 +183,16 @@ test "wherever it lands, a finger is a still one up to ten pixels, and a drag be
   // These end where they began, so they neither change the tent nor open a leak.
   for path in drags { expect outcome(tab, place, path) is (none, _, "") }
 }
+
+test "a second finger that rests on the sledge or a number does nothing when it lifts last" {
+  set_time_limit(120s)
+  tab = open_by_touch("Antler Holes", 390, 844)
+  tab.press("r")
+  (canvas, number) = (playing.on_board(tab, -170.0, 300.0), playing.on_board(tab, 108.0, 188.0))
+  (target, at) = each(("Lay White bark", (30.0, 30.0)), (css("#board"), number))
+  tab.finger_down(css("#board"), canvas.0, canvas.1)
+  tab.finger_down(target, at.0, at.1, finger: 2)
+  tab.finger_up()
+  tab.finger_up(finger: 2)
+  expect chosen(tab) == "Cream canvas turned 0°" and title(tab) == "" and tab.is_disabled("Undo")
+}
