@@ -9,6 +9,11 @@ pub type Watch { settled: Layout, at_rest: Fault, latest: Fault }
 
 pub fn Watch.new(leak: Leak, layout: Layout) -> Watch {
   claim result.settled == layout
+  claim every next: Layout {
+    every leaks: List<Leak> {
+      result.find(leaks, next) == Fault.of(leak, layout).find(leaks, next)
+    }
+  }
 
   fault = Fault.of(leak, layout)
   Watch { settled: layout, at_rest: fault, latest: fault }
@@ -31,7 +36,7 @@ pub fn Watch.follow(edit self, leaks: [Leak], layout: Layout, is_held: Bool) {
   claim if (old self).find(leaks, layout) is some(at) {
     (is_held or @settled == layout) and every next: Layout {
       every after: List<Leak> {
-        next == @settled or @find(after, next) == Fault.of(leaks[at], layout).find(after, next)
+        next == old @settled or @find(after, next) == Fault.of(leaks[at], layout).find(after, next)
       }
     }
   }
