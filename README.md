@@ -6,13 +6,14 @@ the polar night. It's written in Stet, whose pages are experimental, and it has 
 Chromium.
 
     stet run --watch    # serves it at http://127.0.0.1:8080, and needs Node 22.15 or later
-    stet test           # the page's tests need Chromium
+    stet test           # the page's tests need Chromium, and --scripts runs those in test/ too
     stet prove
     stet release        # writes the site to site/dist
 
 ## How to play
 
-- **Drag** a cover from the sledge onto the unrolled tent, or click it. Drag it off to put it back.
+- **Drag** a cover from the sledge onto the unrolled tent, or click it. Drag it well past the hem to
+  put it back.
 - **Turn** it by its knob, with Q and E, or with the wheel while you drag. The arrow keys move it.
 - **Flip** it (F) when its legs or a hole are on the wrong side.
 - **Lap** it with Lift over and Tuck under (W and S), which pass the nearest cover that it overlaps.
@@ -23,10 +24,10 @@ Chromium.
   on a number still moves the cover beneath.
 
 Drag the standing tent to walk round it. Hint asks Grandmother, who starts from your tent. Each
-camp's tent is saved in the browser, and Undo lasts until you leave the camp or reload. Every tab
-shows the same journey, and a change in one ends the others' Undo and their showers. A move that's
-made in a tab that has fallen behind is dropped, and the newer tent is shown. If the browser's
-graphics restart, every picture comes back by itself, and nothing is lost.
+camp's tent is saved in the browser, and Undo keeps the last 1,000 steps until you leave the camp or
+reload. Every tab shows the same journey, and a change in one ends the others' Undo and their
+showers. A move that's made in a tab that has fallen behind is dropped, and the newer tent is shown.
+If the browser's graphics restart, every picture comes back by itself, and nothing is lost.
 
 ## The rules
 
@@ -48,9 +49,9 @@ Where the brief was silent, this is what was decided:
 - Of several covers over a leak, the list blames the outermost, and the side view names the rest.
 - Two covers overlap if they share a step of some run, so what's folded back doesn't count. With no
   such cover in its direction, Lift over or Tuck under is disabled.
-- A camp is won when a shower finds it dry and no cover is being held. Three camps can be won with
-  a cover to spare, and each camp remembers the fewest that you've used. A shower stops when you
-  leave the camp, and counts for no other.
+- A camp is won when a shower finds it dry and no cover is being held. At three camps Grandmother's
+  answer has a cover to spare, and each camp remembers the fewest that you've used. A shower stops
+  when you leave the camp, and counts for no other.
 
 ### Taps and drags
 
@@ -59,8 +60,8 @@ the board's very edge also overlaps a button, its tap may do nothing.
 
 On the board, the sledge and the standing tent, a finger that never gets more than ten pixels from
 where it landed does just what a still one does. Once it has gone further it's a drag, and can come
-back as near as you like. A mouse starts to move a cover after four pixels. With no cover to move,
-it has a finger's ten, so a drag from a number on bare poles opens nothing.
+back as near as you like. A mouse starts to move a cover after four pixels. With no cover to
+move it has a finger's ten, and a drag from a number on bare poles opens nothing.
 
 ### The line under the board
 
@@ -110,6 +111,14 @@ hint, in under half a second, and "Do it for me" is one step of Undo.
 
 From any tent, following her ends in a dry one and never goes in circles, by hand too. A restack
 names the exact layer, which the list can always reach, though Lift over or Tuck under may not.
+
+## Limits
+
+- Grandmother doesn't try a flip as a mend, so she may take several hints where one flip would do.
+- A hairline gap may be reported as a wrong lap.
+- A cover that's dragged over the top crosses the join. Only a drag well past the hem puts it back.
+- The chosen cover's handles may hide a leak's number.
+- The letter keys go by their letters, not their places, so a non-Latin layout doesn't have them.
 
 ## What's proved
 
@@ -170,9 +179,9 @@ proofs have three limits:
   it lies. Those that are named as over a spot are all that are there, outermost first.
 - Its drip is the shower's water, at every step from the smoke hole to the hem.
 - After each change it finds its leak again, whenever there's one with the same two covers the same
-  way round, or a bare patch that shares a spot with the last. It never goes to any other. That a
-  leak comes back with its view after a drag isn't proved, and can fail for a bare patch (see
-  REVIEWS.md).
+  way round, or a bare patch that shares a spot with the last. It never goes to any other.
+- No move of a drag, and no letting go of a tent that's as it was, changes which leak it shows on
+  the tent as it was before the drag. On any other tent, it goes by where the leak was last seen.
 
 **Grandmother**
 
@@ -211,8 +220,11 @@ Each hint is proved by itself. That following them all ends in a dry tent is onl
 - That the journey comes back from its saved text, and that an older save has nothing flipped.
 - The page itself: dragging, interrupted drags, keys, undo, saving, two tabs, when Flip is disabled,
   when a camp is won, the report's and Grandmother's words, the colors at chosen points of both
-  pictures, how the side view is drawn and when it closes, and keeping the board in sight on a
-  phone.
+  pictures, how the side view is drawn and when it closes, keeping the board in sight on a phone,
+  and the line under the board.
+- Taps, still or slipping, and that one on the board presses nothing else. Touch is emulated, and no
+  real phone has been tried.
+- That every picture comes back after Chromium's graphics restart, or after any one canvas is wiped.
 
 The scenery and the movement of the drops have only been looked at. A hint's time has been measured
 by hand, in Chromium: under 0.1 s with ten covers, and under 0.3 s on tents that were bred to be
@@ -226,7 +238,8 @@ its own camp's covers, and that a shower has all 360 runs.
 It's all in site/src. rules/ has no vars or views: start with drip.stet, then shower.stet, and then
 tent.stet, which has the claims about a whole tent. Grandmother is in hint.stet, which tries
 order.stet, nudge.stet and fit.stet in turn. paint/ draws on canvases, and views/ has the
-markup. The files at the top hold the state and the input.
+markup. The files at the top hold the state and the input. The scripts in test/ drive Chromium
+themselves, for what a page test can't do: a broad fingertip, and a restart of the graphics.
 
 The page uses Stet's look, icons, dialog, tooltips, shortcuts, extra/sortable and extra/undo. It
 leaves these parts:

@@ -1,5 +1,9 @@
 # Reviews
 
+Two of these bugs are still open, both from the first review: Undo's limit (2), which README.md now
+gives, and the double click on the sledge (3). The rest are mended, and the owner has settled the
+questions, as README.md says.
+
 ## 2027-01-09, after Flip (f23ba46)
 
 Four small bugs, and none in the water rules or in flipping. "The known answer" is as in TICKET.md.
