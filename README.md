@@ -119,6 +119,8 @@ names the exact layer, which the list can always reach, though Lift over or Tuck
 - A cover that's dragged over the top crosses the join. Only a drag well past the hem puts it back.
 - The chosen cover's handles may hide a leak's number.
 - The letter keys go by their letters, not their places, so a non-Latin layout doesn't have them.
+- A double click on the sledge may lay a cover and leave nothing chosen.
+- A sideways window that's under about 500 pixels wide scrolls sideways.
 
 ## What's proved
 
