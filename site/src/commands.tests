@@ -133,3 +133,14 @@ test "a key that's held goes on turning a cover, but starts or stops the shower 
 
   expect chosen(tab) == "Red blanket turned 60°"
 }
+
+test "the keys undo and redo a step at a time, and a new move leaves nothing to redo" {
+  tab = open_camp("Calving Ground")
+  tab.click("Red blanket")
+  for key in ["e", "e", "ctrl+z"] { tab.press(key) }
+  expect chosen(tab) == "Red blanket turned 15°" and tab.is_enabled("Redo")
+  tab.press("ctrl+shift+z")
+  expect chosen(tab) == "Red blanket turned 30°"
+  for key in ["ctrl+z", "f"] { tab.press(key) }
+  expect chosen(tab) == "Red blanket turned 345°, flipped" and tab.is_disabled("Redo")
+}

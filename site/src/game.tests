@@ -171,3 +171,32 @@ test "a tent that's dry with every cover on is told that at least one can be spa
   expect tab.texts(css(".welcome p")) == ["The herders put the kettle on. You used 7 of 8 covers."]
   expect tab.is_visible("River Crossing, dry with 7 covers")
 }
+
+test "Grandmother sees the herders through the whole year, and every camp stays won" {
+  set_time_limit(120s)
+  tab = open_camp("Calving Ground")
+  var presses = List.filled(Camp.all.size, 0)
+  for at, camp in Camp.all {
+    if at > 0 { tab.click("On to {camp.title}") }
+    tab.click("Hint")
+    while tab.is_visible("Do it for me") {
+      tab.click("Do it for me")
+      presses[at] += 1
+    }
+
+    expect tab.texts(css("#story")) == ["Grandmother nods. “That will keep the rain out.”"]
+    shower(tab)
+  }
+
+  expect presses == [2, 3, 7, 6, 8, 9] and tab.count(css(".welcome button")) == 0
+  expect tab.texts(css(".welcome p")) == [
+    "The herders put the kettle on. You used 9 of 10 covers.",
+    "You’ve kept them dry at every camp, the whole year round.",
+  ]
+
+  tab.reload()
+  expect tab.count(css(".tick")) == 6
+  for at, covers in [5, 8, 7, 7, 7, 9] {
+    expect tab.is_visible("{Camp.all[at].title}, dry with {covers} covers")
+  }
+}

@@ -133,3 +133,23 @@ test "the wheel turns a cover by how far it goes, in however many moves" {
     expect playing.chosen(tab) == "Red blanket turned {turn}°"
   }
 }
+
+test "a mouse only chooses a cover within three pixels, and moves it at four" {
+  tab = open_camp("Calving Ground")
+  pixels = each(3.0, 4.0)
+  (across, down) = on_board(tab, -82.0, 98.0)
+  playing.press_at(tab, -82.0, 98.0)
+  tab.point_at(css("#board"), across + pixels, down)
+  tab.pointer_up()
+  expect playing.chosen(tab) == "Red blanket turned 0°"
+  expect tab.is_enabled("Undo") == (pixels == 4.0)
+}
+
+test "one move of the wheel turns a cover by 15° at most, and the rest isn't kept" {
+  tab = open_camp("Calving Ground")
+  playing.press_at(tab, -82.0, 98.0)
+  for (pixels, turn) in [(600.0, 15), (-600.0, 0), (-600.0, 345)] {
+    tab.scroll_by(css("#board"), 0.0, pixels)
+    expect playing.chosen(tab) == "Red blanket turned {turn}°"
+  }
+}

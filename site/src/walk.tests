@@ -101,3 +101,17 @@ test "the sky is light at calving time, and dark in the polar night" {
   tab.click("Polar Night")
   expect tab.color_at(css("#tent"), 20.0, 4.0).b < 80
 }
+
+test "the buttons walk round the standing tent a quarter at a time, and change nothing" {
+  set_time_limit(120s)
+  tab = open_camp("Calving Ground")
+  var sides: List<List<TestColor>> = [view_of_tent(tab)]
+  for _ in 0..4 {
+    tab.click("Walk round to the right")
+    sides.push(view_of_tent(tab))
+  }
+
+  expect Set.of(sides[..4]).size == 4 and sides[4] == sides[0]
+  tab.click("Walk round to the left")
+  expect view_of_tent(tab) == sides[3] and tab.is_disabled("Undo")
+}
