@@ -144,3 +144,29 @@ test "the keys undo and redo a step at a time, and a new move leaves nothing to 
   for key in ["ctrl+z", "f"] { tab.press(key) }
   expect chosen(tab) == "Red blanket turned 345°, flipped" and tab.is_disabled("Redo")
 }
+
+test "the help lists every key, with the small turns after the large and the arrows after Flip" {
+  tab = open_camp("Calving Ground")
+  tab.click("How to play")
+  tab.click("Keys")
+  expect tab.texts(css("dialog dt")) == [
+    "Turn left", "Turn right", "Turn left a little", "Turn right a little", "Flip",
+    "Move round to the left", "Move round to the right", "Move toward the peak",
+    "Move toward the hem", "Lift over", "Tuck under", "Take off", "Let go of the cover",
+    "Start or stop the shower", "Undo", "Redo",
+  ]
+}
+
+test "in a drag the small turns work and the arrows wait, and with no cover neither does anything" {
+  tab = open_camp("Calving Ground")
+  nudges = ["left", "up", "shift+e", "shift+e", "shift+q"]
+  for key in nudges { tab.press(key) }
+  expect tab.is_disabled("Undo")
+
+  press_at(tab, -82.0, 98.0)
+  for key in nudges { tab.press(key) }
+  expect chosen(tab) == "Red blanket turned 3°" and tab.is_disabled("Undo")
+  tab.pointer_up()
+  tab.press("shift+q")
+  expect tab.is_enabled("Undo") and tab.is_disabled("Start over")
+}

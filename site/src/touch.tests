@@ -196,3 +196,14 @@ test "a second finger that rests on the sledge or a number does nothing when it 
   tab.finger_up(finger: 2)
   expect chosen(tab) == "Cream canvas turned 0°" and title(tab) == "" and tab.is_disabled("Undo")
 }
+
+test "a tap on the sledge lays nothing if a second finger lands there too, but the next tap does" {
+  set_time_limit(120s)
+  tab = open_by_touch("Calving Ground", 390, 844)
+  tab.finger_down("Lay Fawn hide", 30.0, 30.0)
+  tab.finger_down(each("Lay Fawn hide", "Lay Ochre canvas"), 50.0, 50.0, finger: 2)
+  for finger in each([1, 2], [2, 1]) { tab.finger_up(finger: finger) }
+  expect playing.sledge(tab) == ["Fawn hide", "Ochre canvas"]
+  touch(tab, "Lay Fawn hide", (30.0, 30.0))
+  expect playing.sledge(tab) == ["Ochre canvas"]
+}
