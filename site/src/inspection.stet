@@ -1,6 +1,7 @@
 // The leak that the player is looking into, which is followed as the tent changes.
 import ./game
-import ./rules/cone
+import ./paint/water
+import ./rules/cone { Point }
 import ./rules/fault { Fault }
 import ./rules/watch { Watch }
 import ./walk
@@ -28,6 +29,13 @@ pub action open(at: Int) {
   await next_draw()
   walk.walk_to(bearing)
   Window.scroll_into_view("side-view")
+}
+
+// Opens the leak whose number is within reach of a point on the board, if there is one.
+pub fn open_near(point: Point, reach: F64, sight: water.Sight) {
+  if weather.is_raining and water.leak_at(point, reach, weather.markers, sight) is some(at) {
+    open(at)
+  }
 }
 
 pub fn close() { @watch = none }

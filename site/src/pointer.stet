@@ -1,63 +1,48 @@
-// Follows the one pointer that's dragging a cover, whether it began on the board or the sledge.
-import browser
+// Follows the one pointer that's pressing on the board or the sledge, and moves its cover with it.
 import page
 import vectors { vec2 }
 import ./game
-import ./inspection
 import ./paint/board
-import ./paint/water
 import ./rules/cone { Point }
 import ./rules/hand { Hand }
-import ./weather
+import ./rules/press { Press }
+import ./stray_clicks
 
-// A press only becomes a drag after this many pixels, so that choosing a cover doesn't shift it.
-const mouse_slack = 4.0
+// What a press comes to if it's let go before it has become a drag.
+pub type Tap = on_board(Point) | on_sledge(cover: Int) | spoiled
 
-// A browser rounds a finger's place, so a slip of just ten pixels can come as 10.00001.
-pub const finger_slack = 10.001
+// `page_height` is as the press found it. `wheel_left_over` is the part of a degree that the wheel
+// has turned, and the cover hasn't yet.
+data Gesture { press: Press, tap: Tap, page_height: F64, wheel_left_over: F64 = 0.0 }
 
-// The pointer that made the latest press, until it's let go.
-var pressing_id: Int? = none
-var pressed_at = vec2(0.0, 0.0)
-var pressed_on_board: Point? = none
-var pressed_on_sledge: Int? = none
+// A gesture is gone once it's let go. The sledge gets its click or its touchend after that, so the
+// last two cases say how it ended.
+type State = idle | pressing(Gesture) | tapped_sledge(cover: Int) | dragged
 
-// This goes by the place, since a browser sends a broad fingertip's events to any button nearby.
-var landed_on_board = false
+var state = State.idle
+live ongoing: Gesture? = if @state is :pressing(gesture) { gesture } else { none }
 
-// The part of a degree that the wheel has turned, and the cover hasn't yet.
-var wheel_left_over = 0.0
-
-// Where the pointer is in the window, if the latest press has become a drag.
-pub var dragged_to: Point? = none
+// Where the pointer is in the window, during a drag.
+pub live dragged_to = @ongoing?.press.dragged_to
 
 // The page mustn't get shorter during a drag, as leaks go, or it could scroll under the pointer.
-var height_at_press = 0.0
-pub live least_page_height = if game.held is none { 0.0 } else { @height_at_press }
+pub live least_page_height = if game.held is not none and @ongoing is some(gesture) {
+  gesture.page_height
+} else {
+  0.0
+}
 
 pub fn press_board(event: PointerEvent) {
   if not is_free(event) { return }
   point = board.point_at(event.x, event.y, event.width)
   found =
     on_handle(point, reach_of(event)) else Hand.on_cover(game.layout, game.kit.shapes(), point)
-  @pressed_on_board = point
-  begin(event)
+  begin(event, :on_board(point))
   if found is some(hand) { game.take_hold(hand) } else { game.choose(none) }
 }
 
-// A click on a leak's number opens it. A drag that begins there moves the cover beneath.
-pub fn release_board(event: PointerEvent, sight: water.Sight) {
-  if event.id != @pressing_id { return }
-  release(event)
-  point = @pressed_on_board.take() else return
-  if not weather.is_raining or @dragged_to is not none { return }
-  if water.leak_at(point, reach_of(event), weather.markers, sight) is some(at) {
-    inspection.open(at)
-  }
-}
-
 // How far a pointer may miss something on the board by.
-fn reach_of(event: PointerEvent) -> F64 {
+pub fn reach_of(event: PointerEvent) -> F64 {
   (if event.touch { 22.0 } else { 14.0 }) * board.width / event.width
 }
 
@@ -66,22 +51,18 @@ fn on_handle(point: Point, reach: F64) -> Hand? {
 }
 
 pub fn press_sledge(cover: Int, event: PointerEvent) {
-  @pressed_on_sledge = none
-  if not is_free(event) or @landed_on_board { return }
-  @pressed_on_sledge = cover
-  begin(event)
-  game.take_hold(Hand.from_sledge(cover, game.kit.covers[cover].askew))
+  if is_free(event) and not stray_clicks.is_on_board(event.client_x, event.client_y) {
+    begin(event, :on_sledge(cover))
+    game.take_hold(Hand.from_sledge(cover, game.kit.covers[cover].askew))
+  } else {
+    spoil_tap_on_sledge()
+  }
 }
 
-// A tap doesn't wait for a click, since some browsers send none after less than a finger's slack.
-pub fn lift_finger_from_sledge(cover: Int) {
-  if @pressed_on_sledge == cover and @dragged_to is none { game.bring_from_sledge(cover) }
-}
-
-// A click lays a cover, unless it's only the end of a drag that came back to the sledge.
-pub fn click_sledge(cover: Int, event: PointerEvent) {
-  is_by_key = event.click_count == 0
-  if is_by_key or @dragged_to is none { game.bring_from_sledge(cover) }
+// A finger that's turned away still sends a touchend, which mustn't be taken for another's tap.
+fn spoil_tap_on_sledge() {
+  if @state is :tapped_sledge(_) { @state = :idle }
+  if edit @state is :pressing(gesture) and gesture.tap is :on_sledge(_) { gesture.tap = :spoiled }
 }
 
 // On a Mac a press with Control opens a menu, and its release is never reported.
@@ -89,48 +70,68 @@ fn is_free(event: PointerEvent) -> Bool {
   event.button == 0 and not event.ctrl and game.held is none
 }
 
-fn begin(event: PointerEvent) {
-  @pressing_id = event.id
-  @pressed_at = vec2(event.client_x, event.client_y)
-  @dragged_to = none
-  @wheel_left_over = 0.0
-  if page.rect("main") is some(box) { @height_at_press = box.height }
-}
-
-// A mouse only needs its finer slack when it has a cover to move.
-fn is_past_slack(event: PointerEvent) -> Bool {
-  distance = (vec2(event.client_x, event.client_y) - @pressed_at).length()
-  if event.touch or game.held is none { distance > finger_slack } else { distance >= mouse_slack }
+fn begin(event: PointerEvent, tap: Tap) {
+  @state = :pressing(Gesture {
+    press: Press(event.id, vec2(event.client_x, event.client_y), is_finger: event.touch),
+    tap,
+    page_height: page.rect("main")?.height else 0.0,
+  })
 }
 
 pub fn move(event: PointerEvent) {
-  at = vec2(event.client_x, event.client_y)
-  if event.id != @pressing_id { return }
-  if @dragged_to is none and not is_past_slack(event) { return }
-  @dragged_to = at
+  if edit @state is :pressing(gesture) and gesture.press.pointer_id == event.id {
+    at = vec2(event.client_x, event.client_y)
+    gesture.press.move_to(at, if game.held is none { :nothing } else { :cover })
+    if gesture.press.is_drag() { move_hand(at) }
+  }
+}
+
+fn move_hand(in_window: Point) {
   box = page.rect("#board") else return
-  game.move_hand(board.point_at(at.x - box.x, at.y - box.y, box.width))
+  game.move_hand(board.point_at(in_window.x - box.x, in_window.y - box.y, box.width))
 }
 
 // The wheel turns a cover that's being dragged, and otherwise it scrolls the page.
 pub fn wheel(event: PointerEvent) {
-  if game.held is none { return }
-  event.prevent_default()
-  degrees = @wheel_left_over + event.dy / 12.0
-  @wheel_left_over = degrees - degrees.round()
-  game.turn(degrees.round().to_int_clamped(-15, 15))
+  if game.held is not none and edit @state is :pressing(gesture) {
+    event.prevent_default()
+    degrees = gesture.wheel_left_over + event.dy / 12.0
+    gesture.wheel_left_over = degrees - degrees.round()
+    game.turn(degrees.round().to_int_clamped(-15, 15))
+  }
 }
 
-pub fn release(event: PointerEvent) {
-  if event.id != @pressing_id { return }
-  @pressing_id = none
+// Lets go of any cover, and gives the tap, if the press was one.
+pub fn release(event: PointerEvent) -> Tap? {
+  gesture = try end(event)
   if game.held is not none { game.let_go() }
+  if gesture.press.is_drag() { return none }
+  if gesture.tap is :on_sledge(cover) { @state = :tapped_sledge(cover) }
+  gesture.tap
 }
 
 pub fn cancel(event: PointerEvent) {
-  if event.id != @pressing_id { return }
-  @pressing_id = none
-  game.cancel_hold()
+  if end(event) is not none { game.cancel_hold() }
+}
+
+// Ends the gesture and gives it back, if it's this pointer's.
+fn end(event: PointerEvent) -> Gesture? {
+  gesture = try copy @ongoing
+  if gesture.press.pointer_id != event.id { return none }
+  @state = if gesture.press.is_drag() { :dragged } else { :idle }
+  gesture
+}
+
+// A tap doesn't wait for a click, since some browsers send none after less than a finger's slack.
+pub fn lift_finger_from_sledge(cover: Int) {
+  if @state == :tapped_sledge(cover) { game.bring_from_sledge(cover) }
+}
+
+// A click lays a cover, unless it's only the end of a drag that came back to the sledge.
+pub fn click_sledge(cover: Int, event: PointerEvent) {
+  is_by_key = event.click_count == 0
+  is_from_drag = @state == :dragged or @dragged_to is not none
+  if is_by_key or not is_from_drag { game.bring_from_sledge(cover) }
 }
 
 // A button that's let go in another window may never be reported.
@@ -139,15 +140,4 @@ task cancel_on_leaving {
     await Window.wait_for(["blur"])
     game.cancel_hold()
   }
-}
-
-// A touch that lands on the board mustn't end in a click. That would go to whatever is under the
-// finger by then, and opening a leak may have scrolled a button there.
-task keep_taps_on_the_board {
-  document.on_pointerdown(event => {
-    @landed_on_board = document.element_from_point(event.client_x, event.client_y)?.id == "board"
-  }, capture: true)
-
-  document.on_touchend(event => if @landed_on_board { event.prevent_default() }, capture: true)
-  await until false
 }

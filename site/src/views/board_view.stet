@@ -1,6 +1,7 @@
 import browser
 import ../advice
 import ../game
+import ../inspection
 import ../paint/board
 import ../paint/handles
 import ../paint/sheet
@@ -26,6 +27,14 @@ pub view Board() {
     if @canvas.wiped() is some(pen) { draw(pen, @canvas.boldness) }
   }
 
+  // A tap on a leak's number opens it. A drag that begins there moves the cover beneath.
+  fn release(event: PointerEvent) {
+    if pointer.release(event) is :on_board(point) {
+      sight = picture.sight(:unrolled, @canvas.boldness)
+      inspection.open_near(point, pointer.reach_of(event), sight)
+    }
+  }
+
   <canvas
     id="board"
     width={@canvas.pixels_across}
@@ -36,7 +45,7 @@ pub view Board() {
     on.mount={@canvas.watch(element)}
     on.pointerdown={pointer.press_board(event)}
     on.pointermove={pointer.move(event)}
-    on.pointerup={pointer.release_board(event, picture.sight(:unrolled, @canvas.boldness))}
+    on.pointerup={release(event)}
     on.pointercancel={pointer.cancel(event)}
   ></canvas>
 }

@@ -16,7 +16,7 @@ pub view Sledge() {
         aria-label="Lay {cover.name}"
         on.pointerdown={pointer.press_sledge(at, event)}
         on.pointermove={pointer.move(event)}
-        on.pointerup={pointer.release(event)}
+        on.pointerup={_ = pointer.release(event)}
         on.pointercancel={pointer.cancel(event)}
         on.touchend.prevent={pointer.lift_finger_from_sledge(at)}
         on.click={pointer.click_sledge(at, event)}

@@ -7,20 +7,19 @@ import ../paint/sheet
 import ../paint/sky
 import ../paint/standing_tent { height, peak, width }
 import ../paint/surface { Pen }
-import ../pointer
-import ../rules/cone { Bearing, Point }
+import ../rules/cone { Bearing }
+import ../rules/press { Press }
 import ../walk
 import ../weather
 import ./picture
 
-// Which pointer pressed and where, and which side of the tent showed then. A finger's press is a
-// tap until it has gone past its slack.
-data Press { id: Int, at: Point, facing: Bearing, is_tap: Bool }
+// A press on the standing tent, and which side of the tent showed when it landed.
+data Spin { press: Press, facing: Bearing }
 
 // The standing tent, which the player can walk round by dragging it.
 pub view Tent() {
   live canvas = picture.fitted(width, height, peak)
-  var press: Press? = none
+  var spin: Spin? = none
 
   task paint {
     restart on @canvas.pixels_across,
@@ -37,30 +36,23 @@ pub view Tent() {
   }
 
   fn begin_drag(event: PointerEvent) {
-    if event.button != 0 or @press is not none { return }
+    if event.button != 0 or @spin is not none { return }
     walk.walk_to.stop()
-    @press = Press {
-      id: event.id,
-      at: vec2(event.x, event.y),
-      facing: walk.facing,
-      is_tap: event.touch,
-    }
+    press = Press(event.id, vec2(event.x, event.y), is_finger: event.touch)
+    @spin = Spin { press, facing: walk.facing }
   }
 
   fn drag(event: PointerEvent) {
-    from = @press else return
-    if event.id != from.id { return }
-    if from.is_tap and (vec2(event.x, event.y) - from.at).length() <= pointer.finger_slack {
-      return
+    if edit @spin is some(spin) and spin.press.pointer_id == event.id {
+      spin.press.move_to(vec2(event.x, event.y), :standing_tent)
+      if not spin.press.is_drag() { return }
+      tenths = (spin.press.landed_at.x - event.x) * 900.0 / event.width
+      walk.face(cone.wrap(spin.facing + tenths.round().to_int_clamped(-90_000, 90_000)))
     }
-
-    @press = Press { ..from, is_tap: false }
-    tenths = (from.at.x - event.x) * 900.0 / event.width
-    walk.face(cone.wrap(from.facing + tenths.round().to_int_clamped(-90_000, 90_000)))
   }
 
   fn end_drag(event: PointerEvent) {
-    if @press?.id == event.id { @press = none }
+    if @spin?.press.pointer_id == event.id { @spin = none }
   }
 
   <div class="scene">
