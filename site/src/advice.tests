@@ -1,9 +1,7 @@
-import json
 import test_tabs { BrowserTab, css }
-import ./playing { color_at, open_camp, shower, verdict }
+import ./playing { advice, color_at, nod, open_camp, saved_tent, shower, verdict }
 import ./rules/camp { Camp }
-import ./rules/journey { Journey, Pitch }
-import ./rules/layout { Laid }
+import ./rules/layout { Laid, Layout }
 
 with test_tabs
 
@@ -14,12 +12,12 @@ test "the hints lead to a dry tent, and stop at the next camp" {
     "Grandmother points. “Ochre canvas goes on the green line.”",
     "Grandmother points. “Fawn hide goes on the green line.”",
   ] {
-    expect tab.texts(css("#story")) == [words]
+    expect advice(tab) == words
     tab.click("Do it for me")
   }
 
   // The known answer has the canvas under the blanket too, but the tent is already dry.
-  expect tab.texts(css("#story")) == ["Grandmother nods. “That will keep the rain out.”"]
+  expect advice(tab) == nod
   shower(tab)
   expect verdict(tab) == "Not a drop inside."
   tab.click("On to A Hurried Pitch")
@@ -32,7 +30,7 @@ test "at the hurried pitch only the order is wrong, and each restack is one step
   tab.click("Hint")
   var said = List<Text>()
   while tab.is_visible("Do it for me") and said.size < 7 {
-    said.extend(tab.texts(css("#story")))
+    said.push(advice(tab))
     tab.click("Do it for me")
   }
 
@@ -42,9 +40,8 @@ test "at the hurried pitch only the order is wrong, and each restack is one step
     "Grandmother says, “One move will do it. Olive canvas goes just under White hide.”",
   ]
 
-  expect tab.texts(css("#story")) == ["Grandmother nods. “That will keep the rain out.”"]
-  saved = json.decode<Journey>(tab.stored(:local, "herders-tent") else never)
-  expect saved.layout(:hurried).layers.all(laid => Camp.hurried.kit().start.layers.has(laid))
+  expect advice(tab) == nod
+  expect saved_tent(tab, :hurried).layers.all(laid => Camp.hurried.kit().start.layers.has(laid))
   for _ in said { tab.click("Undo") }
   expect playing.layers(tab) == as_found and tab.is_disabled("Undo")
 }
@@ -70,7 +67,7 @@ test "a faint likeness of the cover is inside the green line, on both sides of t
   (x, y) = each((-330.0, 60.0), (385.0, 12.0))
   expect playing.seen_at(tab, x, y) == :bare
   tab.click("Hint")
-  expect tab.texts(css("#story")) == ["Grandmother points. “Brown hide goes on the green line.”"]
+  expect advice(tab) == "Grandmother points. “Brown hide goes on the green line.”"
   likeness = color_at(tab, x, y)
   expect likeness.r > likeness.b + 10 and playing.seen_at(tab, 0.0, 300.0) == :bare
   tab.click("Do it for me")
@@ -91,24 +88,13 @@ test "the hints win every camp in the browser too" {
   expect verdict(tab) == "Not a drop inside." and tab.count(css(".tick")) == 1
 }
 
-// Opens a camp whose answer has had twenty presses of Right on every cover.
-fn open_moved_round(camp: Camp) -> BrowserTab {
-  tab = open_camp(camp.title)
-  layers = camp.kit().answer.layers.map(laid => Laid { ..laid, pose: laid.pose.shifted(300, 0) })
-  tab.store(:local, "herders-tent", json.encode(Journey {
-    camp,
-    pitches: [Pitch { camp, layers }],
-  }))
-
-  tab
+// A camp's answer, after twenty presses of Right on every cover.
+fn moved_answer(kit: camp.Kit) -> Layout {
+  Layout.of(kit.answer.layers.map(laid => Laid { ..laid, pose: laid.pose.shifted(300, 0) }))
 }
 
-fn advice(tab: BrowserTab) -> Text { tab.texts(css("#story")).join("") }
-
-const nod = "Grandmother nods. “That will keep the rain out.”"
-
 test "a cover that's a few presses out is nudged back, by the keys or in one step of undo" {
-  tab = open_moved_round(:river)
+  tab = open_camp("River Crossing", tent: moved_answer(Camp.river.kit()))
   tab.click("Silver bark")
   for _ in 0..7 { tab.press("up") }
   tab.press("escape")
@@ -132,7 +118,7 @@ test "a cover that's a few presses out is nudged back, by the keys or in one ste
 
 test "the key that she names is the one that goes the way that she says" {
   set_time_limit(120s)
-  tab = open_moved_round(:calving)
+  tab = open_camp("Calving Ground", tent: moved_answer(Camp.calving.kit()))
   (mistake, times, way, key) = each(
     ("left", 12, "round to the right", "Right"),
     ("right", 14, "round to the left", "Left"),

@@ -1,27 +1,13 @@
-import json
 import test_tabs { BrowserTab, css, wait }
 import ./playing {
-  chosen, coverage, drag, layers, leaks, open_camp, point_at, press_at, seen_at, verdict,
+  chosen, coverage, drag, layers, leaks, open_camp, point_at, press_at, saved_tent, seen_at,
+  verdict,
 }
 import ./rules/camp { Camp }
 import ./rules/cone
-import ./rules/journey { Journey, Pitch }
-import ./rules/layout { Layout }
+import ./rules/layout { Pose }
 
 with test_tabs
-
-fn open_answer_in_rain(camp: Camp) -> BrowserTab {
-  tab = open_camp(camp.title)
-  pitch = Pitch { camp, layers: camp.kit().answer.layers }
-  tab.store(:local, "herders-tent", json.encode(Journey { camp, pitches: [pitch] }))
-  tab.set_reduced_motion(true)
-  tab.click("Test shower")
-  tab
-}
-
-fn saved(tab: BrowserTab, camp: Camp) -> Layout {
-  json.decode<Journey>(tab.stored(:local, "herders-tent") else never).layout(camp)
-}
 
 // The names of the rows that are marked in the list of layers.
 fn marked(tab: BrowserTab) -> List<Text> { tab.texts(css(".layers li:has(.flipped) .name")) }
@@ -45,7 +31,9 @@ test "a flip puts a hole on the other side of the handle, and is one step of und
   expect coverage(tab) == "32% covered"
   expect shows_hole_at(tab, 230.0) and not shows_hole_at(tab, 370.0)
   tab.click("Undo")
-  expect saved(tab, :rut) == Camp.rut.kit().start and marked(tab) == [] and tab.is_disabled("Undo")
+  expect saved_tent(tab, :rut) == Camp.rut.kit().start
+    and marked(tab) == []
+    and tab.is_disabled("Undo")
 }
 
 test "a flip takes a hole across the join" {
@@ -85,7 +73,7 @@ fn shows_canvas_beside_handle(tab: BrowserTab) -> List<Bool> {
 }
 
 test "a hole that's flipped out from under its patch leaks, and the flip outlasts a reload" {
-  tab = open_answer_in_rain(:rut)
+  tab = open_camp("Antler Holes", tent: Camp.rut.kit().answer, in_rain: true)
   expect verdict(tab) == dry
   tab.click("Cream canvas")
   tab.click("Flip")
@@ -99,7 +87,7 @@ test "a hole that's flipped out from under its patch leaks, and the flip outlast
 }
 
 test "a flip can spoil a lap, and a second flip gives back the same tent" {
-  tab = open_answer_in_rain(:polar_night)
+  tab = open_camp("Polar Night", tent: Camp.polar_night.kit().answer, in_rain: true)
   before = layers(tab)
   tab.click("Gray hide")
   tab.click("Flip")
@@ -109,11 +97,11 @@ test "a flip can spoil a lap, and a second flip gives back the same tent" {
   expect layers(tab) == before and marked(tab) == ["Gray hide"]
   tab.click("Flip")
   expect chosen(tab) == "Gray hide turned 330°" and verdict(tab) == dry
-  expect saved(tab, :polar_night) == Camp.polar_night.kit().answer
+  expect saved_tent(tab, :polar_night) == Camp.polar_night.kit().answer
 }
 
 test "a flipped cover turns clockwise like any other, and stays flipped whatever is done to it" {
-  tab = open_answer_in_rain(:polar_night)
+  tab = open_camp("Polar Night", tent: Camp.polar_night.kit().answer, in_rain: true)
   tab.click("Brown hide")
   tab.click("Flip")
   expect chosen(tab) == "Brown hide turned 320°, flipped" and verdict(tab) == dry
@@ -121,8 +109,8 @@ test "a flipped cover turns clockwise like any other, and stays flipped whatever
   expect chosen(tab) == "Brown hide turned 335°, flipped"
   for key in ["right", "up", "w"] { tab.press(key) }
   expect layers(tab).last() != "Brown hide"
-    and saved(tab, :polar_night).pose_of(1)
-      == layout.Pose { bearing: 83, depth: 373, turn: 335, is_flipped: true }
+    and saved_tent(tab, :polar_night).pose_of(1)
+      == Pose { bearing: 83, depth: 373, turn: 335, is_flipped: true }
 }
 
 test "a flipped cover is drawn turning clockwise, by the knob or by the wheel" {

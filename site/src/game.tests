@@ -1,10 +1,10 @@
-import json
 import test_tabs { BrowserTab, css, open_tab, wait }
 import ./playing {
-  coverage, lap_wrongly, lay, layers, open_camp, point_at, press_at, shower, sledge, verdict,
+  coverage, lap_wrongly, lay, layers, open_camp, point_at, press_at, save_of, saved_text, shower,
+  sledge, verdict, write_save,
 }
 import ./rules/camp { Camp }
-import ./rules/journey { Journey, Pitch }
+import ./rules/layout { Layout }
 
 with test_tabs
 
@@ -103,19 +103,18 @@ test "whatever a tab was doing, it saves nothing of its own when it hears from a
 
   // Each of these has a dry tent that hasn't been won.
   for camp in [Camp.calving, :river] {
-    news =
-      json.encode(Journey { camp, pitches: [Pitch { camp, layers: camp.kit().answer.layers }] })
-    tab.store(:local, "herders-tent", news)
+    news = save_of(camp, camp.kit().answer)
+    write_save(tab, news)
     wait(2.6s)
     expect tab.texts(css("#camp")) == [camp.title] and coverage(tab) == "100% covered"
-    expect tab.stored(:local, "herders-tent") == news
+    expect saved_text(tab) == news
   }
 }
 
 // Another tab saves the first camp's tent, and this one is frozen or too busy to hear of it.
 fn save_unheard(tab: BrowserTab) {
-  pitch = Pitch { camp: :calving, layers: Camp.calving.kit().answer.layers[2..4] }
-  tab.store(:local, "herders-tent", json.encode(Journey { pitches: [pitch] }), is_heard: false)
+  tent = Layout.of(Camp.calving.kit().answer.layers[2..4])
+  write_save(tab, save_of(:calving, tent), is_heard: false)
 }
 
 test "a move doesn't replace a newer tent that this tab hadn't heard of" {
@@ -142,9 +141,9 @@ test "a save that was written by hand can't lay a cover twice, or one that doesn
   tab = open_camp("Calving Ground")
   pose = `"pose": {"bearing": 0, "depth": 200, "turn": 0}`
   rows = [3, 99, -1, 3].map(cover => "\{\"cover\": {cover}, {pose}}").join(",")
-  tab.store(:local, "herders-tent", `{"pitches": [{"camp": "calving", "layers": [` + rows + "]}]}")
+  write_save(tab, `{"pitches": [{"camp": "calving", "layers": [` + rows + "]}]}")
   expect layers(tab) == ["Fawn hide"]
-  tab.store(:local, "herders-tent", "not JSON")
+  write_save(tab, "not JSON")
   tab.reload()
   expect layers(tab).size == 3
 }
@@ -184,7 +183,7 @@ test "Grandmother sees the herders through the whole year, and every camp stays 
       presses[at] += 1
     }
 
-    expect tab.texts(css("#story")) == ["Grandmother nods. “That will keep the rain out.”"]
+    expect playing.advice(tab) == playing.nod
     shower(tab)
   }
 

@@ -4,13 +4,6 @@ import ./rules/cone
 
 with test_tabs
 
-fn open_in_rain(title: Str) -> BrowserTab {
-  tab = open_camp(title)
-  tab.set_reduced_motion(true)
-  tab.click("Test shower")
-  tab
-}
-
 fn choose_leak(tab: BrowserTab, number: Int) {
   tab.click(css(".leaks li:nth-child({number}) button"))
 }
@@ -19,7 +12,7 @@ fn strips(tab: BrowserTab) -> List<Text> { tab.texts(css("#side-view li")) }
 fn sentence(tab: BrowserTab) -> Text { tab.texts(css("#over-leak")).join("") }
 
 test "a leak's side view has the covers on its line, the drip, and those that it gets in under" {
-  tab = open_in_rain("A Hurried Pitch")
+  tab = open_camp("A Hurried Pitch", in_rain: true)
   expect title(tab) == ""
   choose_leak(tab, 5)
   expect title(tab) == "Leak 5, from the side" and chosen(tab) == "Red blanket turned 0°"
@@ -47,7 +40,7 @@ test "a leak's side view has the covers on its line, the drip, and those that it
 fn is_near(pixel: F64, other: F64) -> Bool { (pixel - other).abs() < 5.0 }
 
 test "the side view stays with its pair of covers as the layers and the numbers change" {
-  tab = open_in_rain("A Hurried Pitch")
+  tab = open_camp("A Hurried Pitch", in_rain: true)
   choose_leak(tab, 5)
   tab.click("Olive canvas")
   tab.click("Tuck under")
@@ -60,7 +53,7 @@ test "the side view stays with its pair of covers as the layers and the numbers 
 
 test "the side view stays closed once its leak has gone, the shower has stopped or it's closed" {
   set_time_limit(120s)
-  tab = open_in_rain("A Hurried Pitch")
+  tab = open_camp("A Hurried Pitch", in_rain: true)
   choose_leak(tab, 5)
   (close, take_back) = each(
     ("Take off", ["Undo"]),
@@ -76,14 +69,14 @@ test "the side view stays closed once its leak has gone, the shower has stopped 
 }
 
 test "a change in another tab closes the side view" {
-  tab = open_in_rain("A Hurried Pitch")
+  tab = open_camp("A Hurried Pitch", in_rain: true)
   choose_leak(tab, 5)
   open_tab("/").click("Calving Ground")
   expect title(tab) == ""
 }
 
 test "the side view follows a bare patch as it shrinks, until it's covered for good" {
-  tab = open_in_rain("Calving Ground")
+  tab = open_camp("Calving Ground", in_rain: true)
   choose_leak(tab, 1)
   expect strips(tab) == [] and sentence(tab) == "No cover lies over this spot."
   lay(tab, "Fawn hide", 70.0, 121.0)
@@ -103,7 +96,7 @@ test "the side view follows a bare patch as it shrinks, until it's covered for g
 
 // Antler Holes, with the side view on the hole in Cream canvas, which the pointer has just taken.
 fn hold_holed_canvas() -> BrowserTab {
-  tab = open_in_rain("Antler Holes")
+  tab = open_camp("Antler Holes", in_rain: true)
   choose_leak(tab, 2)
   point_round(tab, 0)
   tab.pointer_down()
@@ -169,7 +162,7 @@ test "a side view stays closed if the shower is stopped, or the view closed, dur
 const fourth_number = (68.0, 359.0)
 
 test "a leak is chosen by its number on the board, and closes when its cover goes innermost" {
-  tab = open_in_rain("A Hurried Pitch")
+  tab = open_camp("A Hurried Pitch", in_rain: true)
   drag(tab, fourth_number, fourth_number)
   expect title(tab) == "Leak 4, from the side"
   expect strips(tab) == ["Olive canvas", "Tawny hide", "White hide", "Blue blanket"]
@@ -187,7 +180,7 @@ test "a leak is chosen by its number on the board, and closes when its cover goe
 }
 
 test "a drag from a number moves the cover beneath, and only a click on one that shows opens it" {
-  tab = open_in_rain("A Hurried Pitch")
+  tab = open_camp("A Hurried Pitch", in_rain: true)
   drag(tab, fourth_number, (76.0, 359.0))
   expect title(tab) == "" and tab.is_enabled("Undo")
   tab.click("Undo")
@@ -200,14 +193,14 @@ test "a drag from a number moves the cover beneath, and only a click on one that
 }
 
 test "a number on bare poles can be clicked, even after a drag" {
-  tab = open_in_rain("Calving Ground")
+  tab = open_camp("Calving Ground", in_rain: true)
   drag(tab, (-82.0, 98.0), (-88.0, 98.0))
   drag(tab, (117.0, 210.0), (117.0, 210.0))
   expect sentence(tab) == "No cover lies over this spot."
 }
 
 test "a drag that finds no cover to move opens no leak, though a click there may slip a little" {
-  tab = open_in_rain("Antler Holes")
+  tab = open_camp("Antler Holes", in_rain: true)
   choose_leak(tab, 2)
   drag(tab, (109.0, 190.0), (160.0, 190.0))
   expect title(tab) == "Leak 2, from the side"
@@ -216,13 +209,8 @@ test "a drag that finds no cover to move opens no leak, though a click there may
 }
 
 test "a finger on a phone may miss a number by a little" {
-  tab = test_tabs.open_blank_tab()
-  tab.add_touch_screen()
-  tab.visit("/")
-  tab.resize(390, 800)
-  tab.set_reduced_motion(true)
-  tab.click("A Hurried Pitch")
-  tab.click("Test shower")
+  tab = playing.open_by_touch("A Hurried Pitch", 390, 800)
+  tab.tap("Test shower")
   (x, y) = playing.on_board(tab, fourth_number.0, fourth_number.1)
   tab.finger_down(css("#board"), x + 18.0, y)
   tab.finger_up()
@@ -230,7 +218,7 @@ test "a finger on a phone may miss a number by a little" {
 }
 
 test "all seven of the hurried pitch's leaks show on a laptop, and so does the side view" {
-  tab = open_in_rain("A Hurried Pitch")
+  tab = open_camp("A Hurried Pitch", in_rain: true)
   (list, last) = (tab.bounding_box(css(".leaks")), tab.bounding_box(css(".leaks li:nth-child(7)")))
   expect is_in_sight(tab, ".leaks", 800.0) and last.y + last.height <= list.y + list.height
   choose_leak(tab, 5)
@@ -239,7 +227,7 @@ test "all seven of the hurried pitch's leaks show on a laptop, and so does the s
 
 test "on a phone the board stays in sight, with the side view and with any of the layers" {
   set_time_limit(120s)
-  tab = open_in_rain("A Hurried Pitch")
+  tab = open_camp("A Hurried Pitch", in_rain: true)
   (width, height) = each((390, 800), (320, 568), (844, 390))
   tab.resize(width, height)
   choose_leak(tab, 7)
@@ -253,7 +241,7 @@ test "on a phone the board stays in sight, with the side view and with any of th
 }
 
 test "the board doesn't scroll away under a drag that closes the side view" {
-  tab = open_in_rain("A Hurried Pitch")
+  tab = open_camp("A Hurried Pitch", in_rain: true)
   tab.resize(1280, 620)
   choose_leak(tab, 5)
   tab.focus(css(".sledge"))

@@ -1,11 +1,27 @@
 // Helpers for page tests. Points are on the unrolled cone, with the peak at (0, 0).
+import json
 import test_tabs { BrowserTab, TestColor, css, open_tab, wait }
+import ./rules/camp { Camp }
+import ./rules/journey { Journey, Pitch }
+import ./rules/layout { Layout }
 
-pub fn open_camp(camp: Str) -> BrowserTab {
+// Opens a camp with a mouse. It's as found, unless it's given a `tent`. With `in_rain`, a shower
+// has already reached the ground.
+pub fn open_camp(camp: Str, tent: Layout? = none, in_rain: Bool = false) -> BrowserTab {
   tab = open_tab("/")
   tab.resize(1280, 800)
   tab.set_frame_rate(4)
   tab.click(camp)
+  if tent is some(layout) {
+    here = Camp.all.first_where(stop => stop.title == camp) else panic("there's no such camp")
+    write_save(tab, save_of(here, layout))
+  }
+
+  if in_rain {
+    tab.set_reduced_motion(true)
+    tab.click("Test shower")
+  }
+
   tab
 }
 
@@ -18,6 +34,25 @@ pub fn open_by_touch(camp: Str, width: Int, height: Int) -> BrowserTab {
   tab.visit("/")
   tab.tap(camp)
   tab
+}
+
+// This isn't shared with game.stet, since a new key there would lose every player's save.
+const save_key = "herders-tent"
+
+pub fn saved_text(tab: BrowserTab) -> Text? { tab.stored(:local, save_key) }
+
+pub fn saved_tent(tab: BrowserTab, camp: Camp) -> Layout {
+  json.decode<Journey>(saved_text(tab) else panic("nothing has been saved")).layout(camp)
+}
+
+// The text of a save that has the herders at this camp, with this tent and nothing won.
+pub fn save_of(camp: Camp, tent: Layout) -> Text {
+  json.encode(Journey { camp, pitches: [Pitch { camp, layers: tent.layers }] })
+}
+
+// Saves as another tab would.
+pub fn write_save(tab: BrowserTab, text: Str, is_heard: Bool = true) {
+  tab.store(:local, save_key, text, is_heard: is_heard)
 }
 
 // Pixels from the board's top left corner.
@@ -97,6 +132,11 @@ pub fn shower(tab: BrowserTab) {
 }
 
 pub fn verdict(tab: BrowserTab) -> Text { tab.texts(css("#verdict")).join("") }
+
+// What Grandmother says, once Hint has been pressed.
+pub fn advice(tab: BrowserTab) -> Text { tab.texts(css("#story")).join("") }
+
+pub const nod = "Grandmother nods. “That will keep the rain out.”"
 
 pub fn leaks(tab: BrowserTab) -> List<Text> { tab.texts(css(".leaks .cause")) }
 

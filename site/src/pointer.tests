@@ -58,9 +58,7 @@ test "a click lays a cover, but a drag that comes back to the sledge doesn't" {
 }
 
 test "a second finger can't take over a drag, and a canceled touch puts the cover back" {
-  tab = test_tabs.open_blank_tab()
-  tab.add_touch_screen()
-  tab.visit("/")
+  tab = playing.open_by_touch("Calving Ground", 1280, 800)
   before = coverage(tab)
   (red, gap, olive) =
     (on_board(tab, -82.0, 98.0), on_board(tab, 120.0, 220.0), on_board(tab, -340.0, 40.0))

@@ -2,7 +2,9 @@
 import random
 import test_tabs { BrowserTab, css }
 import vectors { vec2 }
-import ./playing { chosen, coverage, is_in_sight, layers, open_by_touch, tap_at, title, touch }
+import ./playing {
+  chosen, coverage, is_in_sight, layers, open_by_touch, saved_text, tap_at, title, touch,
+}
 import ./rules/camp { Camp }
 import ./rules/cone
 import ./rules/hand
@@ -19,8 +21,6 @@ const numbers: List<(F64, F64, Text)> = [
   (60.0, 219.0, "Tawny hide"),
   (158.0, 112.0, "Brown hide"),
 ]
-
-fn saved(tab: BrowserTab) -> Text? { tab.stored(:local, "herders-tent") }
 
 fn scroll_to_top(tab: BrowserTab) { tab.scroll_by(css("#board"), 0.0, -5000.0) }
 
@@ -49,7 +49,7 @@ test "a tap on a leak's number opens its side view and does no more, on a short 
 // What's saved, and every control but those that follow the chosen cover and the chosen leak.
 fn all_but_the_choice(tab: BrowserTab) -> (Text?, List<Text>) {
   controls = "header button:enabled, header [aria-pressed=true], .layers li, .report, dialog"
-  (saved(tab), tab.texts(css(controls)))
+  (saved_text(tab), tab.texts(css(controls)))
 }
 
 test "in every layout, a tap on the board changes nothing but what's chosen" {
@@ -87,12 +87,12 @@ test "a tap on the sledge that slips lays a cover just as a still one does" {
   set_time_limit(120s)
   tab = open_by_touch("Calving Ground", 390, 844)
   touch(tab, "Lay Fawn hide", (30.0, 30.0))
-  still = saved(tab)
+  still = saved_text(tab)
   for slip in [5.0, 9.0] {
     tab.tap("Undo")
     expect tab.is_disabled("Start over") and tab.is_disabled("Undo")
     touch(tab, "Lay Fawn hide", (30.0, 30.0), slips: [(slip, 0.0)])
-    expect saved(tab) == still and chosen(tab) == "Fawn hide turned 0°"
+    expect saved_text(tab) == still and chosen(tab) == "Fawn hide turned 0°"
     expect playing.sledge(tab) == ["Ochre canvas"]
   }
 
@@ -118,7 +118,7 @@ test "a finger that has gone further can come back to move a cover as little as 
   tab.tap("Test shower")
   tap_at(tab, 67.0, 355.0, slips: [(30.0, 0.0), (5.0, 0.0)])
   expect title(tab) == "" and tab.is_enabled("Undo") and chosen(tab) == "Olive canvas turned 0°"
-  by_finger = saved(tab)
+  by_finger = saved_text(tab)
   tab.tap("Undo")
   tab.press("escape")
 
@@ -126,7 +126,7 @@ test "a finger that has gone further can come back to move a cover as little as 
   playing.press_at(tab, 67.0, 355.0)
   tab.point_at(css("#board"), across + 5.0, down)
   tab.pointer_up()
-  expect title(tab) == "" and saved(tab) == by_finger
+  expect title(tab) == "" and saved_text(tab) == by_finger
 }
 
 // Each is a finger's path, in pixels from where it landed.
@@ -163,7 +163,7 @@ fn outcome(tab: BrowserTab, place: Place, path: [(F64, F64)]) -> (Text?, Text, T
     tap_at(tab, point.x, point.y, slips: path)
   }
 
-  found = (if tab.is_enabled("Undo") { saved(tab) } else { none }, chosen(tab), title(tab))
+  found = (if tab.is_enabled("Undo") { saved_text(tab) } else { none }, chosen(tab), title(tab))
   for key in ["ctrl+z", "r", "r"] { tab.press(key) }
   found
 }

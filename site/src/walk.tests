@@ -1,5 +1,5 @@
 import test_tabs { BrowserTab, TestColor, css, wait }
-import ./playing { Look, lay, look_of, open_camp }
+import ./playing { Look, lay, look_of, open_by_touch, open_camp }
 
 with test_tabs
 
@@ -60,24 +60,21 @@ test "a drag turns the standing tent by how far it goes, in however many moves" 
   expect view_after_drag(12.0, 24) == at_once and view_after_drag(6.0, 1) != at_once
 }
 
-fn touch_tent() -> BrowserTab {
-  tab = test_tabs.open_blank_tab()
-  tab.add_touch_screen()
-  tab.visit("/")
-  tab.set_frame_rate(4)
+fn begin_spin(tab: BrowserTab) {
   tab.finger_down(css("#tent"), 20.0, 100.0)
   tab.finger_move(css("#tent"), 60.0, 100.0)
-  tab
 }
 
 test "a second finger doesn't spin or stop the standing tent, whether it rests, moves or lifts" {
   set_time_limit(120s)
-  alone = touch_tent()
+  alone = open_by_touch("Calving Ground", 1280, 800)
+  begin_spin(alone)
   alone.finger_move(css("#tent"), 90.0, 100.0)
   expected = view_of_tent(alone)
   alone.finger_up()
 
-  tab = touch_tent()
+  tab = open_by_touch("Calving Ground", 1280, 800)
+  begin_spin(tab)
   tab.finger_down(css("#tent"), 280.0, 100.0, finger: 2)
   if each(false, true) { tab.finger_move(css("#tent"), 200.0, 100.0, finger: 2) }
   if each(false, true) { tab.finger_up(finger: 2) }
@@ -87,7 +84,7 @@ test "a second finger doesn't spin or stop the standing tent, whether it rests, 
 
 test "a finger only turns the standing tent once it has gone more than ten pixels" {
   set_time_limit(120s)
-  tab = playing.open_by_touch("Calving Ground", 1280, 800)
+  tab = open_by_touch("Calving Ground", 1280, 800)
   still = view_of_tent(tab)
   playing.touch(tab, css("#tent"), (100.0, 100.0), slips: [(-6.0, 8.0), (10.0, 0.0)])
   expect view_of_tent(tab) == still
