@@ -1,5 +1,5 @@
 import test_tabs { css, open_tab }
-import ./playing { layers, open_camp }
+import ./playing { choose_leak, is_in_sight, layers, open_camp, point_at, title }
 
 with test_tabs
 
@@ -26,6 +26,41 @@ test "the page fits a phone and a tablet, with the fullest sledge" {
     tab.resize(width, 800)
     expect not tab.overflows_horizontally(css("html"))
   }
+}
+
+test "all seven of the hurried pitch's leaks show on a laptop, and so does the side view" {
+  tab = open_camp("A Hurried Pitch", in_rain: true)
+  (list, last) = (tab.bounding_box(css(".leaks")), tab.bounding_box(css(".leaks li:nth-child(7)")))
+  expect is_in_sight(tab, ".leaks", 800.0) and last.y + last.height <= list.y + list.height
+  choose_leak(tab, 5)
+  expect is_in_sight(tab, "#side-view", 800.0) and is_in_sight(tab, "#board", 800.0)
+}
+
+test "on a phone the board stays in sight, with the side view and with any of the layers" {
+  set_time_limit(120s)
+  tab = open_camp("A Hurried Pitch", in_rain: true)
+  (width, height) = each((390, 800), (320, 568), (844, 390))
+  tab.resize(width, height)
+  choose_leak(tab, 7)
+  expect is_in_sight(tab, "#side-view", F64(height)) and is_in_sight(tab, "#board", F64(height))
+  expect not tab.overflows_horizontally(css("html"))
+  for row in [8, 1] {
+    tab.focus(css(".layers li:nth-child({row}) .plain"))
+    expect is_in_sight(tab, ".layers li:nth-child({row}) .plain", F64(height))
+    expect is_in_sight(tab, "#board", F64(height))
+  }
+}
+
+test "the board doesn't scroll away under a drag that closes the side view" {
+  tab = open_camp("A Hurried Pitch", in_rain: true)
+  tab.resize(1280, 620)
+  choose_leak(tab, 5)
+  tab.focus(css(".sledge"))
+  playing.press_at(tab, -60.0, 110.0)
+  before = tab.bounding_box(css("#board")).y
+  point_at(tab, -330.0, 320.0)
+  test_tabs.wait(300ms)
+  expect title(tab) == "" and tab.bounding_box(css("#board")).y == before
 }
 
 test "the darkest hide's thumbnail stands out from its panel" {

@@ -1,15 +1,12 @@
 import test_tabs { BrowserTab, css, open_tab }
-import ./playing { chosen, drag, is_in_sight, lay, leaks, open_camp, point_at, title }
+import ./playing {
+  choose_leak, chosen, drag, fourth_number, lay, leaks, open_camp, point_at, sentence, title,
+}
 import ./rules/cone
 
 with test_tabs
 
-fn choose_leak(tab: BrowserTab, number: Int) {
-  tab.click(css(".leaks li:nth-child({number}) button"))
-}
-
 fn strips(tab: BrowserTab) -> List<Text> { tab.texts(css("#side-view li")) }
-fn sentence(tab: BrowserTab) -> Text { tab.texts(css("#over-leak")).join("") }
 
 test "a leak's side view has the covers on its line, the drip, and those that it gets in under" {
   tab = open_camp("A Hurried Pitch", in_rain: true)
@@ -158,9 +155,6 @@ test "a side view stays closed if the shower is stopped, or the view closed, dur
   expect title(tab) == "" and leaks(tab).size == 2
 }
 
-// Where the hurried pitch has the number of its fourth leak.
-const fourth_number = (68.0, 359.0)
-
 test "a leak is chosen by its number on the board, and closes when its cover goes innermost" {
   tab = open_camp("A Hurried Pitch", in_rain: true)
   drag(tab, fourth_number, fourth_number)
@@ -177,77 +171,4 @@ test "a leak is chosen by its number on the board, and closes when its cover goe
   test_tabs.wait(500ms)
   tab.pointer_up()
   expect playing.layers(tab)[7] == "Olive canvas" and title(tab) == "" and leaks(tab).size == 5
-}
-
-test "a drag from a number moves the cover beneath, and only a click on one that shows opens it" {
-  tab = open_camp("A Hurried Pitch", in_rain: true)
-  drag(tab, fourth_number, (76.0, 359.0))
-  expect title(tab) == "" and tab.is_enabled("Undo")
-  tab.click("Undo")
-  drag(tab, (150.0, 340.0), (150.0, 340.0))
-  expect title(tab) == ""
-  tab.click("Stop the shower")
-  drag(tab, fourth_number, fourth_number)
-  tab.click("Test shower")
-  expect title(tab) == ""
-}
-
-test "a number on bare poles can be clicked, even after a drag" {
-  tab = open_camp("Calving Ground", in_rain: true)
-  drag(tab, (-82.0, 98.0), (-88.0, 98.0))
-  drag(tab, (117.0, 210.0), (117.0, 210.0))
-  expect sentence(tab) == "No cover lies over this spot."
-}
-
-test "a drag that finds no cover to move opens no leak, though a click there may slip a little" {
-  tab = open_camp("Antler Holes", in_rain: true)
-  choose_leak(tab, 2)
-  drag(tab, (109.0, 190.0), (160.0, 190.0))
-  expect title(tab) == "Leak 2, from the side"
-  drag(tab, (109.0, 190.0), (119.0, 190.0))
-  expect title(tab) == "Leak 1, from the side"
-}
-
-test "a finger on a phone may miss a number by a little" {
-  tab = playing.open_by_touch("A Hurried Pitch", 390, 800)
-  tab.tap("Test shower")
-  (x, y) = playing.on_board(tab, fourth_number.0, fourth_number.1)
-  tab.finger_down(css("#board"), x + 18.0, y)
-  tab.finger_up()
-  expect title(tab) == "Leak 4, from the side"
-}
-
-test "all seven of the hurried pitch's leaks show on a laptop, and so does the side view" {
-  tab = open_camp("A Hurried Pitch", in_rain: true)
-  (list, last) = (tab.bounding_box(css(".leaks")), tab.bounding_box(css(".leaks li:nth-child(7)")))
-  expect is_in_sight(tab, ".leaks", 800.0) and last.y + last.height <= list.y + list.height
-  choose_leak(tab, 5)
-  expect is_in_sight(tab, "#side-view", 800.0) and is_in_sight(tab, "#board", 800.0)
-}
-
-test "on a phone the board stays in sight, with the side view and with any of the layers" {
-  set_time_limit(120s)
-  tab = open_camp("A Hurried Pitch", in_rain: true)
-  (width, height) = each((390, 800), (320, 568), (844, 390))
-  tab.resize(width, height)
-  choose_leak(tab, 7)
-  expect is_in_sight(tab, "#side-view", F64(height)) and is_in_sight(tab, "#board", F64(height))
-  expect not tab.overflows_horizontally(css("html"))
-  for row in [8, 1] {
-    tab.focus(css(".layers li:nth-child({row}) .plain"))
-    expect is_in_sight(tab, ".layers li:nth-child({row}) .plain", F64(height))
-    expect is_in_sight(tab, "#board", F64(height))
-  }
-}
-
-test "the board doesn't scroll away under a drag that closes the side view" {
-  tab = open_camp("A Hurried Pitch", in_rain: true)
-  tab.resize(1280, 620)
-  choose_leak(tab, 5)
-  tab.focus(css(".sledge"))
-  playing.press_at(tab, -60.0, 110.0)
-  before = tab.bounding_box(css("#board")).y
-  point_at(tab, -330.0, 320.0)
-  test_tabs.wait(300ms)
-  expect title(tab) == "" and tab.bounding_box(css("#board")).y == before
 }

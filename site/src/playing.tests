@@ -140,8 +140,18 @@ pub const nod = "Grandmother nods. “That will keep the rain out.”"
 
 pub fn leaks(tab: BrowserTab) -> List<Text> { tab.texts(css(".leaks .cause")) }
 
+pub fn choose_leak(tab: BrowserTab, number: Int) {
+  tab.click(css(".leaks li:nth-child({number}) button"))
+}
+
+// Where the hurried pitch has the number of its fourth leak.
+pub const fourth_number = (68.0, 359.0)
+
 // It's empty while the side view is closed.
 pub fn title(tab: BrowserTab) -> Text { tab.texts(css("#side-title")).join("") }
+
+// What the side view says of the covers over its leak.
+pub fn sentence(tab: BrowserTab) -> Text { tab.texts(css("#over-leak")).join("") }
 
 // All of it is in a window of this height, and none of it is behind the board.
 pub fn is_in_sight(tab: BrowserTab, selector: Str, height: F64) -> Bool {

@@ -1,5 +1,8 @@
 import test_tabs { css }
-import ./playing { coverage, drag, lay, on_board, open_camp, point_at, seen_at, sledge }
+import ./playing {
+  choose_leak, coverage, drag, fourth_number, lay, on_board, open_camp, point_at, seen_at, sentence,
+  sledge, title,
+}
 
 with test_tabs
 
@@ -150,4 +153,33 @@ test "one move of the wheel turns a cover by 15° at most, and the rest isn't ke
     tab.scroll_by(css("#board"), 0.0, pixels)
     expect playing.chosen(tab) == "Red blanket turned {turn}°"
   }
+}
+
+test "a drag from a number moves the cover beneath, and only a click on one that shows opens it" {
+  tab = open_camp("A Hurried Pitch", in_rain: true)
+  drag(tab, fourth_number, (76.0, 359.0))
+  expect title(tab) == "" and tab.is_enabled("Undo")
+  tab.click("Undo")
+  drag(tab, (150.0, 340.0), (150.0, 340.0))
+  expect title(tab) == ""
+  tab.click("Stop the shower")
+  drag(tab, fourth_number, fourth_number)
+  tab.click("Test shower")
+  expect title(tab) == ""
+}
+
+test "a number on bare poles can be clicked, even after a drag" {
+  tab = open_camp("Calving Ground", in_rain: true)
+  drag(tab, (-82.0, 98.0), (-88.0, 98.0))
+  drag(tab, (117.0, 210.0), (117.0, 210.0))
+  expect sentence(tab) == "No cover lies over this spot."
+}
+
+test "a drag that finds no cover to move opens no leak, though a click there may slip a little" {
+  tab = open_camp("Antler Holes", in_rain: true)
+  choose_leak(tab, 2)
+  drag(tab, (109.0, 190.0), (160.0, 190.0))
+  expect title(tab) == "Leak 2, from the side"
+  drag(tab, (109.0, 190.0), (119.0, 190.0))
+  expect title(tab) == "Leak 1, from the side"
 }

@@ -3,7 +3,8 @@ import random
 import test_tabs { BrowserTab, css }
 import vectors { vec2 }
 import ./playing {
-  chosen, coverage, is_in_sight, layers, open_by_touch, saved_text, tap_at, title, touch,
+  chosen, coverage, fourth_number, is_in_sight, layers, open_by_touch, saved_text, tap_at, title,
+  touch,
 }
 import ./rules/camp { Camp }
 import ./rules/cone
@@ -110,6 +111,15 @@ test "a tap on a number that slips opens its leak, or with no shower only choose
   tab.tap("Test shower")
   tap_at(tab, 67.0, 355.0, slips: [(slip, 0.0)])
   expect title(tab) == "Leak 4, from the side" and tab.is_disabled("Undo")
+}
+
+test "a finger on a phone may miss a number by a little" {
+  tab = open_by_touch("A Hurried Pitch", 390, 800)
+  tab.tap("Test shower")
+  (x, y) = playing.on_board(tab, fourth_number.0, fourth_number.1)
+  tab.finger_down(css("#board"), x + 18.0, y)
+  tab.finger_up()
+  expect title(tab) == "Leak 4, from the side"
 }
 
 test "a finger that has gone further can come back to move a cover as little as a mouse can" {
