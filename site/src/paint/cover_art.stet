@@ -5,24 +5,19 @@ import vectors { vec2 }
 import ../rules/cone { Point }
 import ../rules/cover { Cover, Tint }
 import ../rules/shape { Shape }
+import ./keeping { Frame, Kept }
 import ./surface { Pen, add_line, add_ring, fill, glow, line, stroke }
 
 const shadow_room = 14.0
 
-// `corner` and `size` say where the picture goes, measured from the cover's middle.
-data Art { cover: Cover, canvas: HTMLCanvasElement, corner: Point, size: Point, restarts: Int }
-
-// There's one for each color, and it's replaced when another camp has a cover of that color.
-var kept = Map<Tint, Art>()
+// There's one for each color, and it's painted over when another camp has a cover of that color.
+var pictures = Map<Tint, Kept<Cover>>()
 
 // Draws a cover with its middle at the pen's origin.
 pub fn draw(pen: Pen, cover: Cover) {
-  is_fresh = @kept.get(cover.tint) is some(last)
-    and last.cover == cover
-    and last.restarts == surface.restarts
-  if not is_fresh { @kept[cover.tint] = paint(cover) }
-  art = @kept.get(cover.tint) else never
-  pen.draw_image(art.canvas, art.corner.x, art.corner.y, art.size.x, art.size.y)
+  edit picture = @pictures.get_or_insert(cover.tint, Kept())
+  picture.update(cover, frame_of, blank => paint(blank, cover))
+  picture.draw(pen)
 }
 
 // Draws a pale line round a cover, which sets even the darkest one off from a dark panel.
@@ -36,18 +31,19 @@ fn shade(tint: Tint, lighter: Int, opacity: F64 = 1.0) -> Text {
   "hsl({tint.hue} {tint.saturation}% {(tint.lightness + lighter).clamp(4, 98)}% / {opacity})"
 }
 
-fn paint(cover: Cover) -> Art {
+fn frame_of(cover: Cover) -> Frame {
   (low, high) = cover.shape.bounds()
-  corner = low - vec2(shadow_room, shadow_room)
-  size = high + vec2(shadow_room, shadow_room) - corner
-  canvas = surface.blank(size.x, size.y)
-  surface.watch(cover.tint.word, canvas)
-  pen = surface.wiped(canvas, size.x, -corner)
+  room = vec2(shadow_room, shadow_room)
+  Frame { corner: low - room, size: high + room - (low - room) }
+}
+
+fn paint(pen: Pen, cover: Cover) {
+  (low, high) = cover.shape.bounds()
 
   // The shadow is what shows which cover lies over which.
   pen.save()
   pen.shadow_color = "rgb(10 5 0 / 0.85)"
-  pen.shadow_blur = 9.0 * F64(canvas.width) / size.x
+  pen.shadow_blur = 9.0 * F64(pen.canvas.width) / frame_of(cover).size.x
   trace(pen, cover.shape)
   fill(pen, shade(cover.tint, 0))
   pen.restore()
@@ -59,7 +55,6 @@ fn paint(cover: Cover) -> Art {
 
   trace(pen, cover.shape)
   stroke(pen, shade(cover.tint, -26), 1.3)
-  Art { cover, canvas, corner, size, restarts: surface.restarts }
 }
 
 fn trace(pen: Pen, shape: Shape) {

@@ -7,35 +7,29 @@ import ../rules/cone { half_circle, hem_depth, smoke_hole_depth }
 import ../rules/cover { Cover }
 import ../rules/layout { Layout, Pose }
 import ./cover_art
+import ./keeping { Frame, Kept }
 import ./surface { Pen }
 
 // The picture goes this far past the half disc's two edges, where the tent carries on.
 pub const overlap = 26.0
 
 const width = 2.0 * hem_depth
-const height = hem_depth + overlap
+const frame = Frame { corner: vec2(-hem_depth, -overlap), size: vec2(width, hem_depth + overlap) }
 
-var canvas = surface.blank(width, height)
-var painted: (List<Cover>, Layout, Int)? = none
+data Subject { layout: Layout, covers: List<Cover> }
 
-// This goes up whenever the picture changes.
+var picture = Kept<Subject>()
+
+// This goes up whenever the picture is painted.
 pub var edition = 0
-
-task watch { surface.watch("sheet", @canvas) }
 
 // Paints the picture again, unless it already shows this.
 pub fn update(covers: List<Cover>, layout: Layout) {
-  if @painted is some(last)
-      and last.1 == layout
-      and last.0 == covers
-      and last.2 == surface.restarts {
-    return
-  }
+  @picture.update(Subject { layout, covers }, _ => frame, pen => paint(pen, covers, layout))
+}
 
-  @painted = (covers, layout, surface.restarts)
+fn paint(pen: Pen, covers: [Cover], layout: Layout) {
   @edition += 1
-
-  pen = surface.wiped(@canvas, width, vec2(hem_depth, overlap))
   pen.save()
   pen.begin_path()
   surface.add_circle(pen, vec2(0.0, 0.0), hem_depth)
@@ -68,12 +62,7 @@ pub fn in_place(pen: Pen, pose: Pose, draw_cover: fn()) {
 }
 
 // Draws the picture with the peak at the pen's origin.
-pub fn draw(pen: Pen) { pen.draw_image(@canvas, -hem_depth, -overlap, width, height) }
+pub fn draw(pen: Pen) { @picture.draw(pen) }
 
 // The picture as something to fill a shape with, again with the peak at the pen's origin.
-pub fn pattern(pen: Pen) -> CanvasPattern {
-  cloth = pen.create_pattern(@canvas, "no-repeat") else panic("the picture has a size")
-  unit = width / F64(@canvas.width)
-  cloth.set_transform(a: unit, d: unit, e: -hem_depth, f: -overlap)
-  cloth
-}
+pub fn pattern(pen: Pen) -> CanvasPattern { @picture.pattern(pen) }

@@ -4,6 +4,7 @@ import math { tau }
 import vectors { vec2 }
 import ../rules/cone { Point, full_circle, hem_depth }
 import ./board { pole_bearing, pole_count }
+import ./keeping { Frame, Kept }
 import ./sheet
 import ./surface { Pen, glow, line, stroke }
 import ./viewpoint { Viewpoint, bulge, drop, spread }
@@ -12,19 +13,17 @@ pub const width = 380.0
 pub const height = 330.0
 pub const peak = vec2(190.0, 68.0)
 
+const frame = Frame { corner: -peak, size: vec2(width, height) }
 const slice_width = 30
 
 // Rolling the tent up is slow, so it's only done when the covers or the viewer have moved.
-var canvas = surface.blank(width, height)
-var painted: (Int, F64)? = none
+var picture = Kept<Subject>()
 
-task watch { surface.watch("standing tent", @canvas) }
+data Subject { sheet_edition: Int, facing: F64 }
 
 pub fn draw(pen: Pen, facing: F64) {
-  if @painted != (sheet.edition, facing) {
-    @painted = (sheet.edition, facing)
-    paint(surface.wiped(@canvas, width, peak), :standing(facing))
-  }
+  subject = Subject { sheet_edition: sheet.edition, facing }
+  @picture.update(subject, _ => frame, blank => paint(blank, :standing(facing)))
 
   pen.begin_path()
   pen.ellipse(
@@ -37,7 +36,7 @@ pub fn draw(pen: Pen, facing: F64) {
     tau,
   )
   surface.fill(pen, "rgb(10 14 20 / 0.3)")
-  pen.draw_image(@canvas, -peak.x, -peak.y, width, height)
+  @picture.draw(pen)
 }
 
 // Goes from the back to the front, so that a gap shows the inside of the tent.

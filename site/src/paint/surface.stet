@@ -5,44 +5,6 @@ import ../rules/cone { Point }
 
 pub type Pen = CanvasRenderingContext2D
 
-// A browser wipes its canvases when its graphics restart. This goes up once they can be drawn on
-// again, and whatever was painted before then has to be painted afresh.
-pub var restarts = 0
-
-// The canvases come back one by one, and this saves painting everything for each of them.
-action count_restart() {
-  restart if running
-
-  _ = await Window.next_frame()
-  @restarts += 1
-}
-
-task watch_the_page {
-  document.on_contextrestored(_ => count_restart(), capture: true)
-  await until false
-}
-
-// Each canvas that isn't on the page needs this. It takes the place of any earlier one of that
-// name.
-pub action watch(name: Text, canvas: HTMLCanvasElement) {
-  restart if running for name
-
-  loop {
-    _ = await canvas.next_contextrestored()
-    count_restart()
-  }
-}
-
-// A canvas that isn't on the page, which keeps a picture that would be slow to draw on each frame.
-// Its size is in units, and it gets as many pixels for each as this screen is likely to show.
-pub fn blank(width: F64, height: F64) -> HTMLCanvasElement {
-  pixels_per_unit = window.device_pixel_ratio.clamp(1.25, 2.0)
-  canvas = document.create_element("canvas")
-  canvas.width = (width * pixels_per_unit).round()
-  canvas.height = (height * pixels_per_unit).round()
-  canvas
-}
-
 // Wipes a canvas, and returns a pen that sees it as `width` units wide, with its origin at
 // `origin`.
 pub fn wiped(canvas: HTMLCanvasElement, width: F64, origin: Point) -> Pen {

@@ -15,7 +15,6 @@ pub view Board() {
 
   task paint {
     restart on @canvas.pixels_across,
-      surface.restarts,
       game.camp,
       game.layout,
       game.chosen,
@@ -23,8 +22,7 @@ pub view Board() {
       weather.seconds,
       advice.hint
 
-    await next_draw()
-    if @canvas.wiped() is some(pen) { draw(pen, @canvas.boldness) }
+    await @canvas.keep_painted(pen => draw(pen, @canvas.boldness))
   }
 
   // A tap on a leak's number opens it. A drag that begins there moves the cover beneath.

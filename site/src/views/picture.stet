@@ -1,5 +1,6 @@
 // What the board and the standing tent have in common.
 import browser
+import ../paint/keeping
 import ../paint/surface { Pen }
 import ../paint/viewpoint { Viewpoint }
 import ../paint/water
@@ -26,7 +27,12 @@ pub helper fitted(width: F64, height: F64, origin: Point) {
     ResizeObserver(_ => measure(canvas)).observe(canvas)
   }
 
-  pub fn wiped() -> Pen? { surface.wiped(try @element, width, origin) }
+  // Waits for the canvas to take its size, and then keeps it painted until the caller is stopped.
+  pub fn keep_painted(paint: fn(Pen)) {
+    await next_draw()
+    canvas = @element else return
+    await keeping.keep_painted(() => paint(surface.wiped(canvas, width, origin)))
+  }
 }
 
 pub fn draw_water(pen: Pen, seen_from: Viewpoint, boldness: F64) {

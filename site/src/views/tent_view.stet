@@ -23,7 +23,6 @@ pub view Tent() {
 
   task paint {
     restart on @canvas.pixels_across,
-      surface.restarts,
       game.camp,
       game.layout,
       walk.facing,
@@ -31,8 +30,7 @@ pub view Tent() {
       weather.seconds,
       weather.is_won
 
-    await next_draw()
-    if @canvas.wiped() is some(pen) { draw(pen) }
+    await @canvas.keep_painted(draw)
   }
 
   fn begin_drag(event: PointerEvent) {

@@ -1,6 +1,7 @@
 import browser
 import vectors { vec2 }
 import ../paint/cover_art
+import ../paint/keeping { keep_painted }
 import ../paint/surface
 import ../rules/cover { Cover }
 import ../rules/footprint
@@ -12,16 +13,8 @@ pub view Thumbnail(cover: Cover) {
     width="176"
     height="176"
     aria-hidden="true"
-    on.mount={await keep_painted(element, cover)}
+    on.mount={await keep_painted(() => paint(element, cover))}
   ></canvas>
-}
-
-fn keep_painted(canvas: HTMLCanvasElement, cover: Cover) {
-  loop {
-    restarts = surface.restarts
-    paint(canvas, cover)
-    await until surface.restarts != restarts
-  }
 }
 
 fn paint(canvas: HTMLCanvasElement, cover: Cover) {
