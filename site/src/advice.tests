@@ -133,6 +133,23 @@ test "the key that she names is the one that goes the way that she says" {
   expect advice(tab) == nod
 }
 
+test "so is the key that she names for a small turn" {
+  set_time_limit(120s)
+  tab = open_camp("A Hurried Pitch", tent: moved_answer(Camp.hurried.kit()))
+  (cover, mistake, way, key) = each(
+    ("Olive canvas", "shift+q", "right", "Shift+E"),
+    ("Cream canvas", "shift+e", "left", "Shift+Q"),
+  )
+
+  tab.click(cover)
+  for _ in 0..6 { tab.press(mistake) }
+  tab.click("Hint")
+  words = "Turn {cover} a little to the {way}: 2 presses of {key}."
+  expect advice(tab) == "Grandmother points. “{words}”"
+  for _ in 0..2 { tab.press(key.lower_ascii()) }
+  expect advice(tab) == nod
+}
+
 test "she says to flip a cover back when it can't lie on its green line otherwise" {
   tab = open_camp("Antler Holes")
   tab.click("Cream canvas")

@@ -108,9 +108,13 @@ pub fn flip() {
   change(it => it.flip(laid.cover))
 }
 
+// A cover that's held can be turned, but only the pointer moves it.
 pub fn nudge(key: Key) {
-  laid = copy @chosen else return
-  change(it => it.lay(laid.cover, key.pressed(laid.pose)))
+  if edit @held is some(hand) {
+    hand.turn(key.turn)
+  } else if copy @chosen is some(laid) {
+    change(it => it.lay(laid.cover, key.pressed(laid.pose)))
+  }
 }
 
 pub fn take_off() {

@@ -4,14 +4,17 @@ import ./layout { Layout, Pose }
 import ./shape { Shape }
 import ./tent
 
-pub table Key | round: Int | depth: Int | turn: Int {
-  left        | -15        | 0          | 0
-  right       | 15         | 0          | 0
-  up          | 0          | -6         | 0
-  down        | 0          | 6          | 0
-  ease_left   | 0          | 0          | -3
-  ease_right  | 0          | 0          | 3
+// The help, the keyboard and Grandmother all go by this table. `cap` is what's written on the key.
+pub table Key | cap: Str  | way: Str             | round: Int | depth: Int | turn: Int {
+  left        | "Left"    | "round to the left"  | -15        | 0          | 0
+  right       | "Right"   | "round to the right" | 15         | 0          | 0
+  up          | "Up"      | "toward the peak"    | 0          | -6         | 0
+  down        | "Down"    | "toward the hem"     | 0          | 6          | 0
+  ease_left   | "Shift+Q" | "left"               | 0          | 0          | -3
+  ease_right  | "Shift+E" | "right"              | 0          | 0          | 3
 }
+
+pub fn Key.is_turn(self) -> Bool { @turn != 0 }
 
 pub type Presses = Int where 1 <= it <= 5
 

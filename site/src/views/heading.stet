@@ -3,7 +3,7 @@ import ../advice
 import ../game
 import ../rules/camp { story }
 import ../rules/hint { Hint }
-import ../rules/nudge { Key, Nudge }
+import ../rules/nudge { Nudge }
 import ./tools { HistoryTools }
 
 // The camp's name and its story, which gives way to a hint.
@@ -44,18 +44,14 @@ fn passing(cover: Int, past: Int) -> Text {
 }
 
 fn nudging(small: Nudge) -> Text {
-  (verb, way, key) = nudge_words(small.key)
-  presses = Int(small.presses).with_noun("press", "presses")
-  "{verb} {name(small.cover)} {way}: {presses} of {key}."
-}
+  Nudge { cover, key, presses } = small
+  what = if key.is_turn() {
+    "Turn {name(cover)} a little to the {key.way}"
+  } else {
+    "Move {name(cover)} {key.way}"
+  }
 
-table nudge_words(key: Key) -> (Str, Str, Str) {
-  :left       => ("Move", "round to the left", "Left")
-  :right      => ("Move", "round to the right", "Right")
-  :up         => ("Move", "toward the peak", "Up")
-  :down       => ("Move", "toward the hem", "Down")
-  :ease_left  => ("Turn", "a little to the left", "Shift+Q")
-  :ease_right => ("Turn", "a little to the right", "Shift+E")
+  "{what}: {Int(presses).with_noun("press", "presses")} of {key.cap}."
 }
 
 fn name(cover: Int) -> Text { game.kit.covers[cover].name }

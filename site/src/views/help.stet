@@ -1,7 +1,7 @@
 import icons { Icon }
 import widgets/dialog
 import widgets/shortcuts
-import ../commands { Command }
+import ../commands
 
 pub view Help() {
   var is_open = false
@@ -34,7 +34,7 @@ pub view Help() {
       </p>
       <details>
         <summary>"Keys"</summary>
-        <shortcuts.Sheet commands={Command.all.map(command => command.shortcut())}/>
+        <shortcuts.Sheet commands={commands.all_shortcuts()}/>
       </details>
       <button class="primary" on.click={@is_open = false}>"Back to the tent"</button>
     </dialog.Dialog>
