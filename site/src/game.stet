@@ -135,7 +135,7 @@ pub fn follow(hint: Hint) {
   match hint {
     :nudge(small) => choose(small.cover)
     :place(laid) => choose(laid.cover)
-    :restack(cover, _) | :reorder(cover, _) => choose(cover)
+    :restack(cover, _, _) => choose(cover)
     :none_needed => return
   }
 

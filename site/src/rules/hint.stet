@@ -8,12 +8,11 @@ import ./nudge { Nudge }
 import ./order
 import ./tent
 
-// A `restack` makes the tent dry, and a `reorder` is a step on the way. In both, `cover` goes just
-// over or under the cover `past`, whichever side it isn't on now.
+// In a `restack`, `cover` goes just over or under the cover `past`, whichever side it isn't on now.
+// One that doesn't leave the tent dry is a step toward an order that does.
 pub type Hint =
   | none_needed
-  | restack(cover: Int, past: Int)
-  | reorder(cover: Int, past: Int)
+  | restack(cover: Int, past: Int, leaves_dry: Bool)
   | nudge(Nudge)
   | place(Laid)
 
@@ -40,9 +39,9 @@ spec fn is_right(hint: Hint, kit: Kit, layout: Layout) -> Bool {
   shapes = kit.shapes()
   (hint == :none_needed) == tent.sheds_rain(layout, shapes) and match hint {
     :none_needed => true
-    :restack(cover, past) | :reorder(cover, past) => (layout.is_under(cover, past)
+    :restack(cover, past, leaves_dry) => (layout.is_under(cover, past)
         or layout.is_under(past, cover))
-      and (hint is :restack(_, _)) == tent.sheds_rain(hint.followed(layout), shapes)
+      and leaves_dry == tent.sheds_rain(hint.followed(layout), shapes)
     :nudge(small) => not tent.has_dry_order(layout, shapes)
       and nudge.is_enough(small, layout, shapes)
       and every other: Nudge {
@@ -81,13 +80,12 @@ pub fn Hint.follow(self, edit layout: Layout) {
     :none_needed => layout == old layout
     :nudge(small) => layout == small.made(old layout)
     :place(laid) => layout.pose_of(laid.cover) == laid.pose
-    :restack(cover, past) | :reorder(cover, past) => not (old layout).has(cover)
+    :restack(cover, past, _) => not (old layout).has(cover)
       or not (old layout).has(past)
       or layout.layer_of(cover) == old layout.layer_of(past)
   }
 
-  claim if self is :restack(cover, past) | :reorder(cover, past)
-      and old layout.is_under(past, cover) {
+  claim if self is :restack(cover, past, _) and old layout.is_under(past, cover) {
     layout.is_under(cover, past)
   }
 
@@ -95,10 +93,12 @@ pub fn Hint.follow(self, edit layout: Layout) {
     :none_needed => {}
     :nudge(small) => layout = small.made(layout)
     :place(laid) => layout.lay(laid.cover, laid.pose)
-    :restack(cover, past) | :reorder(cover, past) => if layout.layer_of(past) is some(layer) {
-      layout.restack(cover, layer)
-    }
+    :restack(cover, past, _) => move_past(edit layout, cover, past)
   }
+}
+
+fn move_past(edit layout: Layout, cover: Int, past: Int) {
+  if layout.layer_of(past) is some(layer) { layout.restack(cover, layer) }
 }
 
 fn Hint.followed(self, layout: Layout) -> Layout {
@@ -112,7 +112,7 @@ pub fn Hint.green_line(self, layout: Layout) -> Laid? {
   match self {
     :nudge(small) => Laid { cover: small.cover, pose: try small.pose(layout) }
     :place(laid) => laid
-    :none_needed | :restack(_, _) | :reorder(_, _) => none
+    :none_needed | :restack(_, _, _) => none
   }
 }
 
@@ -149,11 +149,9 @@ fn misordered(kit: Kit, layout: Layout) -> Hint? {
 
   move = try order.best_restack(runs, layout.layers.size)
   (cover, past) = (layout.layers[move.from].cover, layout.layers[move.to].cover)
-  if tent.is_dry(Hint.restack(cover, past).followed(layout), kit.shapes()) {
-    Hint.restack(cover, past)
-  } else {
-    Hint.reorder(cover, past)
-  }
+  var after = copy layout
+  move_past(edit after, cover, past)
+  Hint.restack(cover, past, leaves_dry: tent.is_dry(after, kit.shapes()))
 }
 
 fn nudged(kit: Kit, layout: Layout) -> Hint? { Hint.nudge(try nudge.find(layout, kit.shapes())) }

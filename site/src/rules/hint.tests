@@ -154,7 +154,8 @@ test "a tent that's one tuck from dry gets that tuck, wherever it stands" {
   var layout = moved_round(kit)
   layout.restack(silver, 6)
   hint = next(kit, layout)
-  expect hint == :restack(silver, ochre) or hint == :restack(ochre, silver)
+  expect hint == :restack(silver, ochre, leaves_dry: true)
+    or hint == :restack(ochre, silver, leaves_dry: true)
   hint.follow(edit layout)
   expect tent.is_dry(layout, kit.shapes()) and lie_alike(layout, moved_round(kit))
 }
@@ -169,7 +170,8 @@ fn is_one_restack_from_dry(kit: Kit, layout: Layout) -> Bool {
 
 test "no one restack is enough for the hurried pitch, and she says that only its order is wrong" {
   kit = Camp.hurried.kit()
-  expect not is_one_restack_from_dry(kit, kit.start) and next(kit, kit.start) is :reorder(_, _)
+  expect not is_one_restack_from_dry(kit, kit.start)
+  expect next(kit, kit.start) is :restack(_, _, leaves_dry) and not leaves_dry
 }
 
 test "a shuffled answer is only restacked, in fewer moves than it has covers" {
@@ -186,10 +188,11 @@ test "a shuffled answer is only restacked, in fewer moves than it has covers" {
   for _ in 1..layers.size {
     hint = next(kit, layout)
     if hint == :none_needed { break }
-    expect (hint is :restack(_, _)) == is_one_restack_from_dry(kit, layout)
+    :restack(_, _, leaves_dry) = hint else panic("only the order is wrong")
+    expect leaves_dry == is_one_restack_from_dry(kit, layout)
     hint.follow(edit layout)
     expect lie_alike(layout, Layout.of(layers))
-    expect (hint is :restack(_, _)) == tent.is_dry(layout, kit.shapes())
+    expect leaves_dry == tent.is_dry(layout, kit.shapes())
   }
 
   expect tent.is_dry(layout, kit.shapes())
@@ -264,7 +267,7 @@ fn moves_by_hand(kit: Kit, take start: Layout, edit rng: Rng) -> Int? {
     hint = next(kit, layout)
     match hint {
       :none_needed => return moves
-      :restack(cover, past) | :reorder(cover, past) => press_toward(kit, cover, past, edit layout)
+      :restack(cover, past, _) => press_toward(kit, cover, past, edit layout)
       :nudge(small) => layout = Nudge { ..small, presses: 1 }.made(layout)
       :place(laid) if hint.needs_flip(layout) => layout.flip(laid.cover)
       :place(laid) => {

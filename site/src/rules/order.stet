@@ -133,7 +133,7 @@ fn can_finish(runs: [Run], stage: Stage, edit known: Known) -> Bool {
   is_possible
 }
 
-// The cover at layer `from` goes to layer `to`.
+// The cover at layer `from` goes to layer `to`. A `Hint.restack` is this move, told by its covers.
 pub data Restack { from: Int, to: Int }
 
 pub spec fn Restack.is_among(self, layer_count: Int) -> Bool {

@@ -33,8 +33,10 @@ fn words(hint: Hint) -> Text {
       "Grandmother points. “Flip {name(laid.cover)} back. It goes on the green line.”"
     :place(laid) => "Grandmother points. “{name(laid.cover)} goes on the green line.”"
     :nudge(small) => "Grandmother points. “{nudging(small)}”"
-    :restack(cover, past) => "Grandmother says, “One move will do it. {passing(cover, past)}”"
-    :reorder(cover, past) => "Grandmother says, “Only the order is wrong. {passing(cover, past)}”"
+    :restack(cover, past, leaves_dry) => {
+      outlook = if leaves_dry { "One move will do it." } else { "Only the order is wrong." }
+      "Grandmother says, “{outlook} {passing(cover, past)}”"
+    }
   }
 }
 
