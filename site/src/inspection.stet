@@ -3,15 +3,15 @@ import ./game
 import ./paint/water
 import ./rules/cone { Point }
 import ./rules/fault { Fault }
-import ./rules/watch { Watch }
+import ./rules/tracked_leak { TrackedLeak }
 import ./walk
 import ./weather
 
-var watch: Watch? = none
+var tracked: TrackedLeak? = none
 
 // Its place in the shower's list of leaks.
-pub live leak: Int? = if weather.is_raining and @watch is some(watch) {
-  watch.find(weather.shower.leaks, game.layout)
+pub live leak: Int? = if weather.is_raining and @tracked is some(tracked) {
+  tracked.find(weather.shower.leaks, game.layout)
 } else {
   none
 }
@@ -20,7 +20,7 @@ pub live leak: Int? = if weather.is_raining and @watch is some(watch) {
 pub action open(at: Int) {
   restart if running
 
-  @watch = Watch(weather.shower.leaks[at], game.layout)
+  @tracked = TrackedLeak(weather.shower.leaks[at], game.layout)
   fault = Fault.of(weather.shower.leaks[at], game.layout)
   game.choose(if fault is :lap(over, _) { over } else { none })
   bearing = cone.run_bearing(weather.markers[at].run)
@@ -38,14 +38,14 @@ pub fn open_near(point: Point, reach: F64, sight: water.Sight) {
   }
 }
 
-pub fn close() { @watch = none }
+pub fn close() { @tracked = none }
 
 // A cover that's only held over a leak hasn't mended it yet.
 task follow {
   restart on game.layout, game.held is none, weather.is_raining
 
-  if @leak is not none and edit @watch is some(watch) {
-    watch.follow(weather.shower.leaks, game.layout, game.held is not none)
+  if @leak is not none and edit @tracked is some(tracked) {
+    tracked.follow(weather.shower.leaks, game.layout, game.held is not none)
   } else if game.held is none or not weather.is_raining {
     close()
   }

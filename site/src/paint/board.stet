@@ -24,7 +24,7 @@ pub fn draw(pen: Pen, boldness: F64) {
   draw_frame(pen)
   draw_band(pen, 0.0, hem_depth, 1.0)
   for band in 0..4 {
-    thickness = sheet.overlap / 4.0
+    thickness = sheet.margin / 4.0
     draw_band(pen, -F64(band + 1) * thickness, thickness, 0.3 - 0.08 * F64(band))
   }
 

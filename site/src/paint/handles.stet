@@ -37,7 +37,7 @@ pub fn draw_green_line(pen: Pen, cover: Cover, pose: Pose) {
 fn over_everything(pen: Pen, pose: Pose, draw_cover: fn()) {
   pen.save()
   pen.begin_path()
-  pen.rect(-2.0 * hem_depth, -sheet.overlap, 4.0 * hem_depth, 2.0 * hem_depth)
+  pen.rect(-2.0 * hem_depth, -sheet.margin, 4.0 * hem_depth, 2.0 * hem_depth)
   pen.clip()
   sheet.in_place(pen, pose, draw_cover)
   pen.restore()

@@ -11,10 +11,10 @@ import ./keeping { Frame, Kept }
 import ./surface { Pen }
 
 // The picture goes this far past the half disc's two edges, where the tent carries on.
-pub const overlap = 26.0
+pub const margin = 26.0
 
 const width = 2.0 * hem_depth
-const frame = Frame { corner: vec2(-hem_depth, -overlap), size: vec2(width, hem_depth + overlap) }
+const frame = Frame { corner: vec2(-hem_depth, -margin), size: vec2(width, hem_depth + margin) }
 
 data Subject { layout: Layout, covers: List<Cover> }
 

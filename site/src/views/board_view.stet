@@ -40,7 +40,7 @@ pub view Board() {
     role="img"
     aria-label="The tent, unrolled"
     class.holding={game.held is not none}
-    on.mount={@canvas.watch(element)}
+    on.mount={@canvas.fit(element)}
     on.pointerdown={pointer.press_board(event)}
     on.pointermove={pointer.move(event)}
     on.pointerup={release(event)}

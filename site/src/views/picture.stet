@@ -21,7 +21,8 @@ pub helper fitted(width: F64, height: F64, origin: Point) {
     @boldness = (0.8 * width / F64(max(canvas.client_width, 1))).clamp(1.0, 1.8)
   }
 
-  pub fn watch(canvas: HTMLCanvasElement) {
+  // Fits the canvas now, and whenever its size on the page changes.
+  pub fn fit(canvas: HTMLCanvasElement) {
     @element = canvas
     measure(canvas)
     ResizeObserver(_ => measure(canvas)).observe(canvas)

@@ -60,7 +60,7 @@ pub view Tent() {
       height={@canvas.pixels_down}
       role="img"
       aria-label="The standing tent"
-      on.mount={@canvas.watch(element)}
+      on.mount={@canvas.fit(element)}
       on.pointerdown={begin_drag(event)}
       on.pointermove={drag(event)}
       on.pointerup={end_drag(event)}
