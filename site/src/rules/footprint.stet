@@ -3,12 +3,12 @@
 import vectors { vec2 }
 import ./cone { Point, RunIndex, half_circle, run_count, step_count }
 import ./drip { Run, Span }
-import ./layout { Depth, Laid, Layout, Pose, Turn }
+import ./layout { Laid, Layout, Pose }
 import ./shape { Shape }
 
 // Where a point of a cover would be if the tent were turned to bring the cover below the peak.
-fn below_peak(depth: Depth, turn: Turn, is_flipped: Bool, point: Point) -> Point {
-  rotated(mirrored_if(is_flipped, point), F64(turn)) + vec2(0.0, F64(depth))
+fn below_peak(pose: Pose, point: Point) -> Point {
+  rotated(mirrored_if(pose.is_flipped, point), F64(pose.turn)) + vec2(0.0, F64(pose.depth))
 }
 
 fn mirrored_if(is_flipped: Bool, point: Point) -> Point {
@@ -22,7 +22,7 @@ pub fn rotated(point: Point, degrees: F64) -> Point {
 // Where a point of a cover is on the unrolled cone. It may be beyond an edge of the half disc, and
 // then the same place on the tent is also straight across the peak from it.
 pub fn unrolled(pose: Pose, point: Point) -> Point {
-  in_front = below_peak(pose.depth, pose.turn, pose.is_flipped, point)
+  in_front = below_peak(pose, point)
   rotated(in_front, F64(half_circle - pose.bearing) / 10.0)
 }
 
@@ -92,14 +92,10 @@ fn dressed(index: RunIndex, layout: Layout, shapes: [Shape], placed: [Shape]) ->
 }
 
 fn all_hung(layout: Layout, shapes: [Shape]) -> List<Shape> {
-  layout.layers.map(
-    laid => hung(shapes[laid.cover], laid.pose.depth, laid.pose.turn, laid.pose.is_flipped)
-  )
+  layout.layers.map(laid => hung(shapes[laid.cover], laid.pose))
 }
 
-fn hung(shape: Shape, depth: Depth, turn: Turn, is_flipped: Bool) -> Shape {
-  shape.map(point => below_peak(depth, turn, is_flipped, point))
-}
+fn hung(shape: Shape, pose: Pose) -> Shape { shape.map(point => below_peak(pose, point)) }
 
 fn add_spans(edit run: Run, layer: Int, crossings: [F64]) {
   proved require crossings.size % 2 == 0
@@ -134,7 +130,7 @@ pub spec fn is_dressed(run: Run, index: RunIndex, layers: [Laid], shapes: [Shape
 // Whether a cover is on a spot goes by its own shape and pose, whatever else is on the tent.
 pub spec fn lies_on(laid: Laid, shapes: [Shape], index: RunIndex, step: Int) -> Bool {
   round = cone.offset(laid.pose.bearing, cone.run_bearing(index))
-  shape = hung(shapes[laid.cover], laid.pose.depth, laid.pose.turn, laid.pose.is_flipped)
+  shape = hung(shapes[laid.cover], laid.pose)
   is_between(shape.crossings(cone.heading(F64(round))), step)
 }
 
