@@ -1,7 +1,7 @@
 import test_tabs { BrowserTab, css }
 import ./playing { advice, color_at, nod, open_camp, saved_tent, shower, verdict }
 import ./rules/camp { Camp }
-import ./rules/layout { Laid, Layout }
+import ./rules/samples { moved_answer }
 
 with test_tabs
 
@@ -86,11 +86,6 @@ test "the hints win every camp in the browser too" {
 
   tab.click("Test shower")
   expect verdict(tab) == "Not a drop inside." and tab.count(css(".tick")) == 1
-}
-
-// A camp's answer, after twenty presses of Right on every cover.
-fn moved_answer(kit: camp.Kit) -> Layout {
-  Layout.of(kit.answer.layers.map(laid => Laid { ..laid, pose: laid.pose.shifted(300, 0) }))
 }
 
 test "a cover that's a few presses out is nudged back, by the keys or in one step of undo" {

@@ -1,6 +1,4 @@
-fn run_of(spans: [(Int, Int, Int)]) -> Run {
-  Run { spans: spans.map(((layer, from, to)) => Span { layer, from, to }) }
-}
+import ./samples { run_of }
 
 // The steps at which water gets inside, and how.
 fn leaks(run: Run) -> List<(Int, Water)> {

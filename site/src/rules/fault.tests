@@ -1,8 +1,4 @@
-import ./layout { Laid, Pose }
-
-fn stack_of(covers: [Int]) -> Layout {
-  Layout.of(covers.map(cover => Laid { cover, pose: Pose { bearing: 0, depth: 0, turn: 0 } }))
-}
+import ./samples { stack_of }
 
 fn lap(over: Int, under: Int) -> Leak {
   Leak { cause: :wrong_lap(over, under), spots: [Spot { run: 0, step: 5 }] }

@@ -1,3 +1,5 @@
+import ./samples { rectangle }
+
 // An L with a square hole in its corner. It's off the whole numbers, so that no run goes exactly
 // along an edge.
 const boot = Shape {
@@ -19,7 +21,7 @@ test "a shape has its arms, but not its notch or its hole" {
 
 test "a cloth lies on the steps between its upper and lower edges" {
   // It's from depth 160 to 280, and steps are 3 long from depth 40.
-  cloth = [Shape.rectangle(100.0, 120.0)]
+  cloth = [rectangle(100.0, 120.0)]
   found = runs(only(Pose { bearing: 902, depth: 220, turn: 0 }), cloth)
   expect found[180].spans == [Span { layer: 0, from: 40, to: 80 }]
   expect found[0].spans == []
@@ -29,7 +31,7 @@ test "a cloth lies on the steps between its upper and lower edges" {
 }
 
 test "a span's layer is its cover's place in the layout, and not its place on the sledge" {
-  shapes = [40.0, 100.0, 160.0].map(height => Shape.rectangle(100.0, height + 2.0))
+  shapes = [40.0, 100.0, 160.0].map(height => rectangle(100.0, height + 2.0))
   pose = Pose { bearing: 902, depth: 220, turn: 0 }
   found = runs(Layout.of([Laid { cover: 2, pose }, Laid { cover: 0, pose }]), shapes)
   expect found[180].spans
@@ -37,7 +39,7 @@ test "a span's layer is its cover's place in the layout, and not its place on th
 }
 
 test "a cover on the join lies on both edges" {
-  found = runs(only(Pose { bearing: 0, depth: 220, turn: 0 }), [Shape.rectangle(100.0, 120.0)])
+  found = runs(only(Pose { bearing: 0, depth: 220, turn: 0 }), [rectangle(100.0, 120.0)])
   expect found[0].spans == [Span { layer: 0, from: 40, to: 80 }]
   expect found[359].spans == found[0].spans
 }
@@ -64,7 +66,7 @@ test "the rain finds a cover just where the pointer does" (pose: Pose, index: co
 test "the pointer finds the outermost cover" {
   pose = Pose { bearing: 900, depth: 200, turn: 0 }
   stack = Layout.of([Laid { cover: 1, pose }, Laid { cover: 0, pose }])
-  shapes = [Shape.rectangle(50.0, 50.0), Shape.rectangle(100.0, 100.0)]
+  shapes = [rectangle(50.0, 50.0), rectangle(100.0, 100.0)]
   expect cover_at(stack, shapes, vec2(0.0, 200.0)) == 0
   expect cover_at(stack, shapes, vec2(40.0, 200.0)) == 1
   expect cover_at(stack, shapes, vec2(60.0, 200.0)) is none

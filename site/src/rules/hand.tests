@@ -1,8 +1,9 @@
 import ./cone { Spot }
 import ./layout { Laid, Turn }
+import ./samples { rectangle }
 
 const front = Pose { bearing: 900, depth: 200, turn: 0 }
-const shapes = [Shape.rectangle(60.0, 60.0), Shape.rectangle(200.0, 500.0)]
+const shapes = [rectangle(60.0, 60.0), rectangle(200.0, 500.0)]
 
 fn buried() -> Layout {
   Layout.of([Laid { cover: 0, pose: front }, Laid { cover: 1, pose: front }])

@@ -2,6 +2,7 @@ import random { Rng }
 import ./camp { Camp }
 import ./cone
 import ./overlap
+import ./samples { moved_answer }
 import ./shape { Shape }
 import ./shower { Shower }
 
@@ -135,11 +136,6 @@ test "hints that are followed by hand never stick on a cover that's on its line"
   expect next(kit, layout) == :none_needed
 }
 
-// Every cover of the answer has had twenty presses of Right.
-fn moved_round(kit: Kit) -> Layout {
-  Layout.of(kit.answer.layers.map(laid => Laid { ..laid, pose: laid.pose.shifted(300, 0) }))
-}
-
 fn cover_named(kit: Kit, name: Str) -> Int {
   kit.covers.find_where(cover => cover.name == name) else panic("there's no such cover")
 }
@@ -151,13 +147,13 @@ fn lie_alike(layout: Layout, other: Layout) -> Bool {
 test "a tent that's one tuck from dry gets that tuck, wherever it stands" {
   kit = Camp.river.kit()
   (silver, ochre) = (cover_named(kit, "Silver bark"), cover_named(kit, "Ochre canvas"))
-  var layout = moved_round(kit)
+  var layout = moved_answer(kit)
   layout.restack(silver, 6)
   hint = next(kit, layout)
   expect hint == :restack(silver, ochre, leaves_dry: true)
     or hint == :restack(ochre, silver, leaves_dry: true)
   hint.follow(edit layout)
-  expect tent.is_dry(layout, kit.shapes()) and lie_alike(layout, moved_round(kit))
+  expect tent.is_dry(layout, kit.shapes()) and lie_alike(layout, moved_answer(kit))
 }
 
 fn is_one_restack_from_dry(kit: Kit, layout: Layout) -> Bool {
@@ -177,7 +173,7 @@ test "no one restack is enough for the hurried pitch, and she says that only its
 test "a shuffled answer is only restacked, in fewer moves than it has covers" {
   set_time_limit(120s)
   kit = each(Camp.all).kit()
-  var rng = random.new(each(0..4)), layers = copy moved_round(kit).layers
+  var rng = random.new(each(0..4)), layers = copy moved_answer(kit).layers
   if kit.covers.size > layers.size {
     spare = List.filled_by(kit.covers.size, at => at).first_where(at => not kit.answer.has(at))
     layers.push(Laid { cover: spare else never, pose: Pose { bearing: 0, depth: 200, turn: 0 } })
@@ -200,7 +196,7 @@ test "a shuffled answer is only restacked, in fewer moves than it has covers" {
 
 test "a nudge's green line is where its presses take the cover" {
   kit = Camp.river.kit()
-  var layout = moved_round(kit)
+  var layout = moved_answer(kit)
   silver = copy layout.layers[0]
   layout.lay(silver.cover, silver.pose.shifted(0, -42))
   expect next(kit, layout).green_line(layout)
@@ -210,10 +206,10 @@ test "a nudge's green line is where its presses take the cover" {
 test "a cover that's taken off is put back in its gap, wherever the tent stands" {
   kit = Camp.polar_night.kit()
   rust = cover_named(kit, "Rust hide")
-  var layout = moved_round(kit)
+  var layout = moved_answer(kit)
   layout.take_off(rust)
   next(kit, layout).follow(edit layout)
-  expect layout == moved_round(kit) and next(kit, layout) == :none_needed
+  expect layout == moved_answer(kit) and next(kit, layout) == :none_needed
 }
 
 test "on an empty tent she begins with her answer's first cover, where it has always been" {
@@ -307,7 +303,7 @@ test "an answer with any one cover flipped is mended by hand" {
   kit = each(Camp.all).kit()
   var rng = random.new(1)
   for laid in kit.answer.layers {
-    var layout = moved_round(kit)
+    var layout = moved_answer(kit)
     layout.flip(laid.cover)
     expect moves_by_hand(kit, layout, edit rng) is not none
   }

@@ -1,8 +1,4 @@
-const middle = Pose { bearing: 900, depth: 200, turn: 0 }
-
-fn stack_of(covers: [Int]) -> Layout {
-  Layout.of(covers.map(cover => Laid { cover, pose: middle }))
-}
+import ./samples { middle, stack_of }
 
 fn order(layout: Layout) -> List<Int> { layout.layers.map(laid => laid.cover) }
 

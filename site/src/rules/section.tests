@@ -1,5 +1,6 @@
 import ./camp { Camp }
-import ./layout { Laid, Pose }
+import ./layout { Pose }
+import ./samples { jumble }
 
 test "a cut through the hurried pitch has the covers on its line, and the drip that gets in" {
   kit = Camp.hurried.kit()
@@ -30,7 +31,7 @@ test "a strip is just where the pointer would find its cover" (
 ) {
   set_time_limit(120s)
   kit = Camp.polar_night.kit()
-  layout = Layout.of(covers.map(((number, pose)) => Laid { cover: number % 10, pose }))
+  layout = jumble(kit, covers)
   point = cone.unrolled(F64(cone.run_bearing(spot.run)), cone.step_depth(spot.step))
   found = layout.layers.filter(laid => {
     kit.covers[laid.cover].shape.contains(footprint.grip_at(laid.pose, point))

@@ -5,11 +5,6 @@ import ./cone { Point }
 // The first ring is the outline, and any others are holes.
 pub data Shape { rings: List<List<Point>> }
 
-pub fn Shape.rectangle(width: F64, height: F64) -> Shape {
-  (x, y) = (width / 2.0, height / 2.0)
-  Shape { rings: [[vec2(-x, -y), vec2(x, -y), vec2(x, y), vec2(-x, y)]] }
-}
-
 pub fn Shape.map(self, move: fn(Point) -> Point) -> Shape {
   Shape { rings: @rings.map(ring => ring.map(point => move(point))) }
 }
@@ -84,10 +79,4 @@ pub fn Shape.bounds(self) -> (Point, Point) {
   }
 
   (low, high)
-}
-
-test "a shape is as far from another as its furthest corner is from an edge" {
-  (oblong, square) = (Shape.rectangle(100.0, 40.0), Shape.rectangle(40.0, 40.0))
-  expect oblong.distance_from(square) == 30.0 and square.distance_from(oblong) < 0.001
-  expect square.map(corner => corner + vec2(3.0, 4.0)).distance_from(square) == 5.0
 }

@@ -1,8 +1,4 @@
-import ./drip { Span }
-
-fn run_of(spans: [(Int, Int, Int)]) -> Run {
-  Run { spans: spans.map(((layer, from, to)) => Span { layer, from, to }) }
-}
+import ./samples { run_of }
 
 const shingled = run_of([(1, 0, 70), (0, 50, 120)])
 const reversed = run_of([(0, 0, 70), (1, 50, 120)])

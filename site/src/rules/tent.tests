@@ -1,10 +1,7 @@
 import ./camp { Camp, Kit }
 import ./layout { Pose }
+import ./samples { jumble, moved_round }
 import ./shower { Cause }
-
-fn moved_round(layout: Layout, tenths: Int) -> Layout {
-  Layout.of(layout.layers.map(laid => Laid { ..laid, pose: laid.pose.shifted(tenths, 0) }))
-}
 
 // The leaks, with their spots moved so many runs round, in an order that doesn't go by the join.
 fn leaks_of(kit: Kit, layout: Layout, shift: Int) -> List<(List<(Int, Int)>, Cause)> {
@@ -31,10 +28,6 @@ test "a tent with gaps and wrong laps has the same leaks wherever the join falls
   for leak in leaks {
     expect leaks_move_with_it(kit, layout, run_count - leak.marker().run)
   }
-}
-
-fn jumble(kit: Kit, covers: [(u8, Pose)]) -> Layout {
-  Layout.of(covers.map(((number, pose)) => Laid { cover: number % kit.covers.size, pose }))
 }
 
 test "so has any jumble of real covers" (camp: Camp, covers: List<(u8, Pose)>, shift: RunIndex) {

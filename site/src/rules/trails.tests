@@ -1,11 +1,8 @@
-test "a trail shows where water slips under, and whether it comes out or gets in" {
-  spans = [(0, 0, 70), (2, 10, 20), (1, 50, 100)].map(((layer, from, to)) => drip.Span {
-    layer,
-    from,
-    to,
-  })
+import ./samples { run_of }
 
-  trails = of(Shower(List.filled(run_count, Run { spans }))).filter(trail => trail.run == 7)
+test "a trail shows where water slips under, and whether it comes out or gets in" {
+  run = run_of([(0, 0, 70), (2, 10, 20), (1, 50, 100)])
+  trails = of(Shower(List.filled(run_count, run))).filter(trail => trail.run == 7)
   expect trails.map(trail => (trail.from, trail.to, trail.course)) == [
     (0, 10, :outside), (10, 20, :under_seam), (20, 50, :outside), (50, 71, :leaking),
     (71, 100, :outside), (100, 120, :bare),
@@ -13,8 +10,8 @@ test "a trail shows where water slips under, and whether it comes out or gets in
 }
 
 fn trails_of(spans: [(Int, Int, Int)]) -> List<(Int, Int, Course)> {
-  var runs = List.filled(run_count, Run { spans: [] })
-  runs[7].spans = spans.map(((layer, from, to)) => drip.Span { layer, from, to })
+  var runs = List.filled(run_count, run_of([]))
+  runs[7] = run_of(spans)
   of(Shower(runs))
     .filter(trail => trail.run == 7)
     .map(trail => (trail.from, trail.to, trail.course))
