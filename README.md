@@ -1,247 +1,281 @@
 # Cover the Herders' Tent
 
-A puzzle in a web page. Lap hides, canvas, blankets and birch bark round a cone of poles, so that
-rain runs from each onto the next and never gets inside. There are six camps, from calving time to
-the polar night. It's written in Stet, whose pages are experimental, and it has only been tried in
-Chromium.
+This is a puzzle in a web page. A reindeer herders' tent is a cone of poles, and you lap hides,
+canvas, blankets and birch bark round it so that rain runs from each cover onto the next and never
+gets inside. Covering it is only half the job, because an upper edge that's left outside catches
+water. There are six camps to keep dry, from calving time to the polar night.
 
-    stet run --watch    # serves it at http://127.0.0.1:8080, and needs Node 22.15 or later
-    stet test           # the page's tests need Chromium, and --scripts runs those in test/ too
-    stet prove
-    stet release        # writes the site to site/dist
+## Starting it
 
-## How to play
+You need Stet, the language that it's written in, and Node 22.15 or later. Run this, and open
+http://127.0.0.1:8080.
 
-- **Drag** a cover from the sledge onto the unrolled tent, or click it. Drag it well past the hem to
-  put it back.
-- **Turn** it by its knob, with Q and E, or with the wheel while you drag. The arrow keys move it.
-- **Flip** it (F) when its legs or a hole are on the wrong side.
-- **Lap** it with Lift over and Tuck under (W and S), which pass the nearest cover that it overlaps.
-  Drag its row in the list of layers for any other order.
-- **Test shower** (R) sends drips down the slope. Yellow shows where water slips under an edge, and
-  red where it gets inside. It rains until you stop it, and the leaks change as you work.
-- **See into a leak** by choosing it in the list, or by its number on the board. A drag that begins
-  on a number still moves the cover beneath.
+    stet run --watch
 
-Drag the standing tent to walk round it. Hint asks Grandmother, who starts from your tent. Each
-camp's tent is saved in the browser, and Undo keeps the last 1,000 steps until you leave the camp or
-reload. Every tab shows the same journey, and a change in one ends the others' Undo and their
-showers. A move that's made in a tab that has fallen behind is dropped, and the newer tent is shown.
-If the browser's graphics restart, every picture comes back by itself, and nothing is lost.
+## What's on the page
 
-## The rules
+- The **board** is the fan in the middle. It's the tent unrolled, with the **smoke hole** at its
+  peak and the **hem** along its curve. Its two straight edges are joined, so a cover can lie across
+  both.
+- The **sledge**, below the board, holds the covers that aren't on the tent yet.
+- The **chosen cover** is the one that the keys and buttons work on. It has a handle to move it by
+  and a knob to turn it by, and the **line under the board** names it.
+- The list of **layers** has the covers that are on the tent, outermost first.
+- The **standing tent** shows the same covers on the cone. Drag it to walk round it.
+- **Grandmother** gives advice when you press Hint. She knows one **answer** for each camp.
+- The numbers at the top are the camps. Your **journey** is the camp that you're at, with every
+  camp's tent and best result.
 
-1. Water runs straight down from the peak. It stays on the cover that it's on, falls to the next
-   one beneath when that ends, and never climbs.
-2. The two edges of the unrolled cone are joined.
-3. Each cover has one place in the layer order.
-4. Every leak that's reported is at a bare spot, or comes from a wrongly lapped edge.
+## A first game
 
-Where the brief was silent, this is what was decided:
+The game opens at Calving Ground, whose tent is 77% covered. If you've played there already, press
+Start over, which is the eraser. You can drag the covers, but these steps use keys to be exact.
 
-- An upper edge on the outside always takes water underneath, and the shower shows it. That's only a
-  leak if the water then gets inside. If the covers beneath carry it to the ground, the tent is dry.
-- The smoke hole stays open, and rain through it doesn't count.
-- A cover is folded back at the smoke hole and the hem, and reaches at most halfway round each way.
-- Rain is traced down 360 runs of 120 steps, which are about three pixels apart on a laptop. A gap
-  that's narrower than that can go unnoticed, so a tent with a long slit between two runs can be
-  dry.
-- Of several covers over a leak, the list blames the outermost, and the side view names the rest.
-- Two covers overlap if they share a step of some run, so what's folded back doesn't count. With no
-  such cover in its direction, Lift over or Tuck under is disabled.
-- A camp is won when a shower finds it dry and no cover is being held. At three camps Grandmother's
-  answer has a cover to spare, and each camp remembers the fewest that you've used. A shower stops
-  when you leave the camp, and counts for no other.
+1. Click **Test shower**. When the drips reach the ground, the page lists one leak: "A bare spot
+   lets the rain straight in." Leave it raining.
+2. Click **Fawn hide** on the sledge. Press Right 20 times and Up 15 times, which takes it to the
+   top of the gap. The tent is 88% covered.
+3. Click **Ochre canvas** on the sledge. Press Right 20 times and Down 10 times. The tent is 100%
+   covered, but now it has two leaks. The first says, "Water slips under the upper edge of Ochre
+   canvas, and gets in where Fawn hide ends."
+4. Click that leak. Its **side view** opens under the board, and shows the water going beneath the
+   canvas and falling off the end of the hide.
+5. Click **Tuck under**, which puts the canvas beneath the hide. The page says, "Not a drop inside."
+   You've won the camp, and **On to A Hurried Pitch** takes you to the next.
 
-### Taps and drags
+## The controls
 
-A tap on the board never changes the tent, and never presses anything else. If a broad fingertip at
-the board's very edge also overlaps a button, its tap may do nothing.
+- Drag a cover from the sledge onto the board, or click it. Drag it well past the hem to put it
+  back.
+- Move a cover by dragging it, or with the arrow keys.
+- Turn it by its knob, with Q and E, or with the wheel while you drag. Shift+Q and Shift+E turn it a
+  little.
+- Flip it (F) when its legs or a hole are on the wrong side.
+- **Restack** it, which means giving it another layer, with Lift over and Tuck under (W and S). Drag
+  its row in the list of layers for any other order.
+- Start or stop the shower with R. Yellow shows where water slips under an edge, and red where it
+  gets inside. It rains until you stop it, and the leaks change as you work.
+- Open a leak's side view from the list, or by its number on the board.
 
-On the board, the sledge and the standing tent, a finger that never gets more than ten pixels from
-where it landed does just what a still one does. Once it has gone further it's a drag, and can come
-back as near as you like. A mouse starts to move a cover after four pixels. With no cover to
-move it has a finger's ten, and a drag from a number on bare poles opens nothing.
+## What's proved, and what's only tested
 
-### The line under the board
+Each part below gives its rules, and says which are proved and which are only tested. A proved rule
+holds for every tent, while a tested one has been tried on examples.
 
-At any width from 320 pixels up, it takes two rows at most and is wholly on the screen, and the
-buttons stay put as its words change. It goes above them when there's no room beside them.
+Rain is traced down 360 straight lines, called **runs**, which are about three pixels apart on a
+laptop. Each run has 120 steps, and a **spot** is one step of one run. The proofs stop at three
+places:
 
-### Flipping
-
-A flip mirrors the chosen cover about the line that runs down the slope through its move handle, so
-a turn of 35° becomes 325°. The handle, the layer order and the other covers stay as they were, and
-a second flip gives back exactly the same tent. Flip is disabled when no cover is chosen, and while
-one is held. Holding F down flips just once.
-
-Both sides shed water alike, and everything goes by the cover as it now lies. It stays flipped when
-it's moved, turned or restacked, and the controls move it the same way on the screen as any other.
-The line under the board and the list of layers both mark it. A flip is one step of Undo, and is
-saved with the tent. Older saves have nothing flipped, and a cover always comes off the sledge right
-side up.
-
-### The side view
-
-It's cut from the smoke hole to the hem through a leak's numbered spot. It shows exactly the covers
-on that line, and the same water as the shower. For a wrong lap, it names every cover over the spot,
-outermost first.
-
-It stays with the same pair of covers, or with the bare patch that overlaps the last one most. It
-closes when that leak is gone, when the shower stops, or when you close it, and Undo doesn't open it
-again. A leak that's only gone while a cover is being held comes back with its view.
-
-A drag that leaves the tent as it was leaves the side view as it was, whether the cover is brought
-back or the drag is canceled. If you stop the shower or close the view during a drag, it stays
-closed.
-
-### Grandmother
-
-If the tent isn't dry, she gives the first of these that applies. The same tent always gets the same
-hint, in under half a second, and "Do it for me" is one step of Undo.
-
-1. A move of one cover to another layer that makes it dry.
-2. If any order of the covers is dry as they lie, a move toward one. She gets there in fewer
-   restacks than there are covers, and never slides, turns, flips, adds or removes one.
-3. The fewest presses of one key on one cover, up to five, that make it dry. The keys are the
-   arrows, Shift+Q and Shift+E.
-4. A place from her own answer, moved round the tent to where it best fits the covers. On an empty
-   tent it isn't moved. Her answer has every cover right side up, so if she points at one that's
-   flipped, she says to flip it back. That's the only flip that she asks for.
-
-From any tent, following her ends in a dry one and never goes in circles, by hand too. A restack
-names the exact layer, which the list can always reach, though Lift over or Tuck under may not.
-
-## Limits
-
-- Grandmother doesn't try a flip as a mend, so she may take several hints where one flip would do.
-- A hairline gap may be reported as a wrong lap.
-- A cover that's dragged over the top crosses the join. Only a drag well past the hem puts it back.
-- The chosen cover's handles may hide a leak's number.
-- The letter keys go by their letters, not their places, so a non-Latin layout doesn't have them.
-- A double click on the sledge may lay a cover and leave nothing chosen.
-- A sideways window that's under about 500 pixels wide scrolls sideways.
-
-## What's proved
-
-A run is one of the 360 lines that rain is traced down, and a spot is one of its 120 steps. The
-proofs have three limits:
-
-- They only speak of spots. A gap that falls between two spots is missed, or is reported as a wrong
-  lap of the covers on either side, even if those don't overlap.
+- They only speak of spots, and not of what lies between them.
 - They take as given whether a cover lies on a spot, which is worked out from its shape.
 - They cover the rules, and not the page. What the page passes to the rules, and how it shows their
   answers, is only tested.
 
-**The water**
+Two things are checked on every call, since the page isn't proved to keep them. A tent has only its
+own camp's covers, and a shower has all 360 runs. The scenery and the movement of the drops have
+only been looked at.
 
-- At every step, water is on the outermost cover that it can reach without climbing, and it's only
-  inside if it can reach none.
-- Each run has exactly the covers that lie on it, each at its own place in the layer order.
+### Water and leaks
+
+Water runs straight down from the peak. An upper edge on the outside always takes it underneath, and
+the shower shows that, but it's only a leak if the water then gets inside. The smoke hole stays
+open, and rain through it doesn't count.
+
+These are proved:
+
+- Water lands on the outermost cover and stays on it, falls to the next one beneath when that ends,
+  and never climbs. It's only inside if it can reach none.
+- Each run has exactly the covers that lie on it, each at its own layer.
 - A tent is called dry exactly when, on every run, its covers can hand water from the smoke hole to
   the ground, each to itself or to one beneath.
 - More covers can't make a dry tent leak, wherever they go and at whatever layer.
+- Every spot of a reported leak has the cause that's given. Either it's bare, or it's a **wrong
+  lap**: the water met the upper edge of the cover that's blamed, and stayed beneath it until the
+  other cover that's named ended. Of several covers over that spot, the outermost is blamed.
+- Every wet spot is in just one leak. Each bare patch is one leak, across the join too, and so are
+  all the spots that are blamed on one pair of covers.
+- If every cover is moved round by the same number of runs, the same leaks are found that much
+  further round. Their order in the list, and the spot that has the number, may change.
+- The pictures are told truly whether each spot is bare, or its water is outside, under a seam or on
+  its way in. It's on its way in from the edge that's blamed to the spot where it gets inside. A dry
+  tent has no such water, and no bare spot.
+- Coverage is 100% exactly when no spot is bare.
 - Working out a shower always ends, and never panics.
 
-**The leaks**
+These are only tested:
 
-- Every spot of a reported leak has the cause that's given. Either no cover is there, or the water
-  met the upper edge of the cover that's blamed, and stayed beneath it until the other cover that's
-  named ended. Of several covers over that spot, the outermost is blamed.
-- Every wet spot is in just one leak. Each bare patch is one leak, across the join too. All the
-  spots that are blamed on one pair of covers are one leak.
-- Move every cover round the tent by the same number of runs, and the same leaks are found that much
-  further round. The order in which they're listed, and the spot that has the number, may change.
-- The pictures are told truly whether each spot is bare, or its water is outside, under a seam or on
-  its way in. Water is on its way in from the edge that's blamed to the spot where it gets inside. A
-  dry tent has no such water, and no bare spot.
-- Coverage is 100% exactly when no spot is bare.
+- A cover is folded back at the smoke hole and the hem, and reaches at most halfway round each way.
+- The rain, the pointer and the pictures agree about where a cover lies. The pictures' colors are
+  tested at chosen points.
+- Coverage below 100% is the share of the tent's area that's covered.
 
-**The covers**
+### Moving and flipping covers
 
-- No cover is ever in the layer order twice. Moving one keeps its layer, and restacking or removing
-  one leaves the others where they were and in the same order.
+Two covers overlap if they share a spot, so what's folded back doesn't count. Both sides of a cover
+shed water alike, and everything goes by the cover as it now lies.
+
+These are proved:
+
+- Each cover has one place in the layer order. Moving one keeps its layer, and restacking or
+  removing one leaves the others where they were and in the same order.
 - A cover that's taken and let go without a move stays where it was. Sliding doesn't turn it, and
   turning doesn't slide it. When it's let go, no other cover moves or changes its order.
-- A flip keeps a cover's middle where it was and mirrors its turn. It changes no other cover and no
-  layer, and a second flip gives back exactly the same tent.
-- Sliding, turning or restacking a cover never changes which side is up, and one that the player
-  takes from the sledge is right side up.
-- A move replaces a camp's saved tent exactly when it was made to that tent, and not to an older
-  one. It leaves the other camps alone, and a win changes no tent.
-- Only a win changes a camp's best result, which never gets worse. Whatever a save says, it can't
-  lay a cover that the camp doesn't have. The next stop is the next camp round the year that hasn't
-  been won.
 - Lift over and Tuck under find the nearest cover in their direction that overlaps the chosen one,
   whenever there is one.
+- A flip keeps a cover's handle where it was and mirrors its turn, so 35° becomes 325°. It changes
+  no other cover and no layer, and a second flip gives back exactly the same tent.
+- Sliding, turning or restacking a cover never changes which side is up, and one that you take from
+  the sledge is right side up.
 
-**The side view**
+These are only tested:
 
-- Its strips are just the covers that lie on its line, outermost first, each at just the steps where
-  it lies. Those that are named as over a spot are all that are there, outermost first.
-- Its drip is the shower's water, at every step from the smoke hole to the hem.
+- Lift over or Tuck under passes the cover that it finds, and is disabled if there's none.
+- A dragged cover follows the pointer, and doesn't jump when it's taken or after it's turned.
+- A flipped cover is the mirror image of what it was, about the line that runs down the slope
+  through its handle. The controls move it the same way on the screen as any other, and both the
+  line under the board and the list of layers mark it.
+- Flip is disabled when no cover is chosen, and while one is held. Holding F down flips just once,
+  and a flip is one step of Undo.
+
+### The side view
+
+The side view is cut from the smoke hole to the hem, through a leak's numbered spot.
+
+These are proved:
+
+- It has exactly the covers on that line, outermost first, each at just the steps where it lies. Its
+  drip is the shower's water at every step.
+- The covers that it names over a wrong lap's spot are all that are there, outermost first.
 - After each change it finds its leak again, whenever there's one with the same two covers the same
   way round, or a bare patch that shares a spot with the last. It never goes to any other.
-- No move of a drag, and no letting go of a tent that's as it was, changes which leak it shows on
-  the tent as it was before the drag. On any other tent, it goes by where the leak was last seen.
+- A drag that leaves the tent as it was leaves the side view on the same leak, whether the cover is
+  brought back or the drag is canceled. On any other tent, it goes by where the leak was last seen.
 
-**Grandmother**
+These are only tested:
 
-Each hint is proved by itself. That following them all ends in a dry tent is only tested.
+- When a bare patch is cut up, it stays with the part that overlaps the last one most.
+- It closes when its leak is gone, when the shower stops, or when you close it, and Undo doesn't
+  open it again.
+- A leak that's only gone while a cover is being held comes back with its view, unless you stop the
+  shower or close the view during the drag.
+
+### Grandmother
+
+She starts from your tent, and gives the first of these hints that applies:
+
+1. She gives one restack that makes the tent dry.
+2. She gives a restack toward an order that's dry, with the covers just as they lie.
+3. She gives a **nudge**, which is up to five presses of one key on one cover. The keys are the
+   arrows, Shift+Q and Shift+E.
+4. She points to a cover's place in her answer, and marks it with a green line.
+
+These are proved of each hint by itself:
 
 - She says that no hint is needed exactly when the tent is dry. Otherwise she has one, so long as
-  her own answer is still dry once she has moved it round the tent.
+  her answer is still dry once she has moved it round the tent.
 - If some order of the covers is dry as they lie, she never slides, turns, flips, adds or removes
   one.
+- She says that one move will do it exactly when her restack makes the tent dry.
+- Her nudge makes the tent dry, and no shorter nudge would.
+- She only points to a place when no order and no nudge would do. The cover isn't exactly there yet,
+  and laying it exactly there brings the tent nearer to her answer.
 - She asks for a flip exactly when following her hint would change which side of a cover is up.
-- She says that one move will do it exactly when the restack that she gives makes the tent dry.
-- Her nudge, of up to five presses of one key, makes the tent dry, and no shorter nudge would. She
-  only turns to her own answer when no order and no nudge would do. F isn't a nudge, so she may turn
-  to it when one flip would do.
-- When she points to a place from her answer, the cover isn't exactly there yet, and laying it
-  exactly there brings the tent nearer to that answer.
 
-## What's only tested
+These are only tested:
 
-- Where a shape falls on the tent, and that the rain, the pointer and the pictures agree about it.
-  That includes a flipped cover's being the mirror image of what it was.
-- That a dragged cover follows the pointer, and doesn't jump when it's taken or after it's turned.
-  That a flipped one follows the pointer and the knob in just the same way.
-- Coverage figures below 100%.
-- That every camp's answer is dry, with room for a slip of the hand, and when it's moved round by
-  part of a run. That it has every cover right side up.
-- That every camp's answer is dry at all 360 places that she can move it to, and that the place she
-  picks is a good fit.
-- That she finds a single restack whenever there is one, only blames the order when some order is
-  dry, and gets there in fewer restacks than there are covers. Those are compared with trying every
+- She finds a single restack whenever there is one, only blames the order when some order is dry,
+  and gets there in fewer restacks than there are covers. Those are compared with trying every
   order.
-- That following her ends in a dry tent, by "Do it for me" or by hand, with one press at a time,
-  drags that are a few pixels out and covers that are flipped. That she doesn't point at a cover
-  that's already on its green line.
-- Which part of a bare patch the side view stays with, when the patch is cut in two.
-- That the journey comes back from its saved text, and that an older save has nothing flipped.
-- The page itself: dragging, interrupted drags, keys, undo, saving, two tabs, when Flip is disabled,
-  when a camp is won, the report's and Grandmother's words, the colors at chosen points of both
-  pictures, how the side view is drawn and when it closes, keeping the board in sight on a phone,
-  and the line under the board.
-- Taps, still or slipping, and that one on the board presses nothing else. Touch is emulated, and no
-  real phone has been tried.
-- That every picture comes back after Chromium's graphics restart, or after any one canvas is wiped.
+- A restack names the exact layer, which the list can always reach, though Lift over or Tuck under
+  may not.
+- She moves her answer round the tent to where it best fits your covers. On an empty tent it isn't
+  moved.
+- Every answer is dry at all 360 places that she can move it to, when it's moved by part of a run,
+  and with room for a slip of the hand.
+- Every answer has all its covers right side up, so the only flip that she asks for is to flip a
+  cover back. At three camps her answer has a cover to spare.
+- She doesn't point at a cover that's already on its green line.
+- From any tent, following her ends in a dry one and never goes in circles. That's so by hand too,
+  with one press at a time, drags that are a few pixels out and covers that are flipped.
+- The same tent always gets the same hint, and "Do it for me" is one step of Undo.
 
-The scenery and the movement of the drops have only been looked at. A hint's time has been measured
-by hand, in Chromium: under 0.1 s with ten covers, and under 0.3 s on tents that were bred to be
-slow.
+A hint comes in under half a second. That has only been measured by hand, in Chromium, where it took
+under 0.1 s with ten covers, and under 0.3 s on tents that were bred to be slow.
 
-Two things are checked on every call, since the page isn't proved to keep them: that a tent has only
-its own camp's covers, and that a shower has all 360 runs.
+### Winning and saving
 
-## The code
+These are proved:
 
-It's all in site/src. rules/ has no vars or views: start with drip.stet, then shower.stet, and then
-tent.stet, which has the claims about a whole tent. Grandmother is in hint.stet, which tries
-order.stet, nudge.stet and fit.stet in turn. paint/ draws on canvases, and views/ has the
-markup. The files at the top hold the state and the input. The scripts in test/ drive Chromium
-themselves, for what a page test can't do: a broad fingertip, and a restart of the graphics.
+- A camp's best result is the fewest covers that you've won it with. Only a win changes that, and a
+  win changes no tent.
+- "On to" goes to the next camp round the year that hasn't been won.
+- A move replaces a camp's saved tent exactly when it was made to that tent, and not to an older
+  one. It leaves the other camps alone.
+- Whatever a save says, it can't lay a cover that the camp doesn't have.
+
+These are only tested:
+
+- A camp is won when a shower finds it dry and no cover is being held. A shower stops when you leave
+  the camp, and counts for no other.
+- The journey is saved in the browser, flips and all. A save from before covers could be flipped has
+  nothing flipped.
+- Undo lasts until you leave the camp or reload.
+- Every tab shows the same journey, and a change in one ends the others' Undo and their showers. A
+  tab that has fallen behind drops its move, and shows the newer tent.
+
+### Taps, drags and the screen
+
+These are all only tested:
+
+- A tap on the board never changes the tent, and never presses anything else.
+- On the board, the sledge and the standing tent, a finger that never gets more than ten pixels from
+  where it landed does just what a still one does. Once it has gone further it's a drag, and can
+  come back as near as you like.
+- A mouse starts to move a cover after four pixels. On the board with no cover to move, it has a
+  finger's ten.
+- A drag that begins on a leak's number moves the cover beneath. On bare poles it opens nothing.
+- At any width from 320 pixels up, the line under the board takes two rows at most and is wholly on
+  the screen, and the buttons stay put as its words change. It goes above them when there's no room
+  beside them.
+- On a phone the board stays in sight as the page scrolls.
+- If the browser's graphics restart, or any one canvas is wiped, every picture comes back by itself
+  and nothing is lost.
+
+## Limits
+
+- Stet's pages are experimental, and this one has only been tried in Chromium. Touch was emulated,
+  and no real phone has been tried.
+- A gap that falls between two spots can go unnoticed, so a tent with a long slit between two runs
+  can be dry. It may instead be reported as a wrong lap of the covers on either side, even if those
+  don't overlap.
+- Undo only keeps the last 1,000 steps.
+- Grandmother doesn't try a flip as a mend, so she may take several hints where one flip would do.
+- A cover that's dragged over the top crosses the join, and doesn't go back on the sledge.
+- The chosen cover's handle and knob may hide a leak's number.
+- If a broad fingertip at the board's very edge also overlaps a button, its tap may do nothing.
+- A double click on the sledge may lay a cover and leave nothing chosen.
+- A sideways window that's under about 500 pixels wide scrolls sideways.
+- The letter keys go by their letters, not their places, so a non-Latin layout doesn't have them.
+
+## Working on it
+
+    stet test --scripts    # runs every test, and needs Chromium
+    stet prove
+    stet release           # writes the site to site/dist
+
+The code is all in site/src, where the files at the top hold the state and the input.
+
+- rules/ has no vars or views. Start with drip.stet, then shower.stet, and then tent.stet, which has
+  the claims about a whole tent. Grandmother is in hint.stet, which tries order.stet, nudge.stet and
+  fit.stet in turn.
+- paint/ draws on canvases. Paint a new picture through keeping.stet, and it will outlast a restart
+  of the graphics.
+- views/ has the markup.
+- The page tests share their helpers in playing.tests, and the rules' tests share their inputs in
+  rules/samples.tests. The first game above is a test in app.tests.
+
+The scripts in test/ drive Chromium themselves, for what a page test can't do, such as a broad
+fingertip, the right mouse button or a restart of the graphics.
 
 The page uses Stet's look, icons, dialog, tooltips, shortcuts, extra/sortable and extra/undo. It
 leaves these parts:

@@ -1,7 +1,36 @@
 import test_tabs { css, open_tab }
-import ./playing { choose_leak, is_in_sight, layers, open_camp, point_at, title }
+import ./playing {
+  choose_leak, coverage, is_in_sight, layers, leaks, open_camp, point_at, title, verdict,
+}
 
 with test_tabs
+
+test "the first game in README.md goes as it says" {
+  set_time_limit(120s)
+  tab = open_camp("Calving Ground")
+  expect coverage(tab) == "77% covered"
+  playing.shower(tab)
+  expect leaks(tab) == ["A bare spot lets the rain straight in."]
+
+  for (cover, key, presses, covered) in [
+    ("Fawn hide", "up", 15, "88% covered"),
+    ("Ochre canvas", "down", 10, "100% covered"),
+  ] {
+    tab.click("Lay {cover}")
+    for _ in 0..20 { tab.press("right") }
+    for _ in 0..presses { tab.press(key) }
+    expect coverage(tab) == covered
+  }
+
+  words = "Water slips under the upper edge of Ochre canvas, and gets in where Fawn hide ends."
+  expect leaks(tab).size == 2 and leaks(tab)[0] == words
+  choose_leak(tab, 1)
+  expect tab.texts(css("#side-view li")) == ["Ochre canvas", "Fawn hide"]
+  tab.click("Tuck under")
+  expect verdict(tab) == "Not a drop inside." and layers(tab)[..2] == ["Fawn hide", "Ochre canvas"]
+  tab.click("On to A Hurried Pitch")
+  expect tab.is_visible("Calving Ground, dry with 5 covers")
+}
 
 test "each camp has its own tent" {
   tab = open_tab("/")
