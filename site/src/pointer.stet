@@ -8,19 +8,21 @@ import ./rules/hand { Hand }
 import ./rules/press { Press }
 import ./stray_clicks
 
-// What a press comes to if it's let go before it has become a drag.
-pub type Tap = on_board(Point) | on_sledge(cover: Int) | spoiled
+// `on_board` is where it landed, unless that was on the sledge, and `page_height` is as it found
+// the page. `wheel_left_over` is the part of a degree that the wheel has turned, and the cover
+// hasn't yet.
+data Gesture { press: Press, on_board: Point?, page_height: F64, wheel_left_over: F64 = 0.0 }
 
-// `page_height` is as the press found it. `wheel_left_over` is the part of a degree that the wheel
-// has turned, and the cover hasn't yet.
-data Gesture { press: Press, tap: Tap, page_height: F64, wheel_left_over: F64 = 0.0 }
+// All that outlasts a gesture is whether it was a drag, since its click or touchend comes later.
+type State = pressing(Gesture) | lifted(was_drag: Bool)
 
-// A gesture is gone once it's let go. The sledge gets its click or its touchend after that, so the
-// last two cases say how it ended.
-type State = idle | pressing(Gesture) | tapped_sledge(cover: Int) | dragged
-
-var state = State.idle
+var state = State.lifted(was_drag: false)
 live ongoing: Gesture? = if @state is :pressing(gesture) { gesture } else { none }
+
+pub live latest_is_drag = match @state {
+  :pressing(gesture) => gesture.press.is_drag()
+  :lifted(was_drag) => was_drag
+}
 
 // Where the pointer is in the window, during a drag.
 pub live dragged_to = @ongoing?.press.dragged_to
@@ -37,7 +39,7 @@ pub fn press_board(event: PointerEvent) {
   point = board.point_at(event.x, event.y, event.width)
   found =
     on_handle(point, reach_of(event)) else Hand.on_cover(game.layout, game.kit.shapes(), point)
-  begin(event, :on_board(point))
+  begin(event, on_board: point)
   if found is some(hand) { game.take_hold(hand) } else { game.choose(none) }
 }
 
@@ -50,19 +52,12 @@ fn on_handle(point: Point, reach: F64) -> Hand? {
   Hand.on_handle(game.layout, (try game.chosen).cover, point, reach)
 }
 
-pub fn press_sledge(cover: Int, event: PointerEvent) {
-  if is_free(event) and not stray_clicks.is_on_board(event.client_x, event.client_y) {
-    begin(event, :on_sledge(cover))
-    game.take_hold(Hand.from_sledge(cover, game.kit.covers[cover].askew))
-  } else {
-    spoil_tap_on_sledge()
-  }
-}
-
-// A finger that's turned away still sends a touchend, which mustn't be taken for another's tap.
-fn spoil_tap_on_sledge() {
-  if @state is :tapped_sledge(_) { @state = :idle }
-  if edit @state is :pressing(gesture) and gesture.tap is :on_sledge(_) { gesture.tap = :spoiled }
+// Returns false if the press is turned away.
+pub fn press_sledge(cover: Int, event: PointerEvent) -> Bool {
+  if not is_free(event) or stray_clicks.is_on_board(event.client_x, event.client_y) { return false }
+  begin(event, on_board: none)
+  game.take_hold(Hand.from_sledge(cover, game.kit.covers[cover].askew))
+  true
 }
 
 // On a Mac a press with Control opens a menu, and its release is never reported.
@@ -70,10 +65,10 @@ fn is_free(event: PointerEvent) -> Bool {
   event.button == 0 and not event.ctrl and game.held is none
 }
 
-fn begin(event: PointerEvent, tap: Tap) {
+fn begin(event: PointerEvent, on_board: Point?) {
   @state = :pressing(Gesture {
     press: Press(event.id, vec2(event.client_x, event.client_y), is_finger: event.touch),
-    tap,
+    on_board,
     page_height: page.rect("main")?.height else 0.0,
   })
 }
@@ -101,13 +96,11 @@ pub fn wheel(event: PointerEvent) {
   }
 }
 
-// Lets go of any cover, and gives the tap, if the press was one.
-pub fn release(event: PointerEvent) -> Tap? {
+// Lets go of any cover. If the press was a tap on the board, this gives its place.
+pub fn release(event: PointerEvent) -> Point? {
   gesture = try end(event)
   if game.held is not none { game.let_go() }
-  if gesture.press.is_drag() { return none }
-  if gesture.tap is :on_sledge(cover) { @state = :tapped_sledge(cover) }
-  gesture.tap
+  if gesture.press.is_drag() { none } else { gesture.on_board }
 }
 
 pub fn cancel(event: PointerEvent) {
@@ -118,20 +111,8 @@ pub fn cancel(event: PointerEvent) {
 fn end(event: PointerEvent) -> Gesture? {
   gesture = try copy @ongoing
   if gesture.press.pointer_id != event.id { return none }
-  @state = if gesture.press.is_drag() { :dragged } else { :idle }
+  @state = :lifted(was_drag: gesture.press.is_drag())
   gesture
-}
-
-// A tap doesn't wait for a click, since some browsers send none after less than a finger's slack.
-pub fn lift_finger_from_sledge(cover: Int) {
-  if @state == :tapped_sledge(cover) { game.bring_from_sledge(cover) }
-}
-
-// A click lays a cover, unless it's only the end of a drag that came back to the sledge.
-pub fn click_sledge(cover: Int, event: PointerEvent) {
-  is_by_key = event.click_count == 0
-  is_from_drag = @state == :dragged or @dragged_to is not none
-  if is_by_key or not is_from_drag { game.bring_from_sledge(cover) }
 }
 
 // A button that's let go in another window may never be reported.

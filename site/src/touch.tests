@@ -207,6 +207,18 @@ test "a second finger that rests on the sledge or a number does nothing when it 
   expect chosen(tab) == "Cream canvas turned 0°" and title(tab) == "" and tab.is_disabled("Undo")
 }
 
+test "a tap on the sledge outlasts Escape and another finger's tap on the board" {
+  tab = open_by_touch("Calving Ground", 390, 844)
+  tab.finger_down("Lay Fawn hide", 30.0, 30.0)
+  tab.press("escape")
+  (across, down) = playing.on_board(tab, -82.0, 98.0)
+  tab.finger_down(css("#board"), across, down, finger: 2)
+  tab.finger_up(finger: 2)
+  expect chosen(tab) == "Red blanket turned 0°"
+  tab.finger_up()
+  expect playing.sledge(tab) == ["Ochre canvas"]
+}
+
 test "a tap on the sledge lays nothing if a second finger lands there too, but the next tap does" {
   set_time_limit(120s)
   tab = open_by_touch("Calving Ground", 390, 844)

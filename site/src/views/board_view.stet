@@ -27,7 +27,7 @@ pub view Board() {
 
   // A tap on a leak's number opens it. A drag that begins there moves the cover beneath.
   fn release(event: PointerEvent) {
-    if pointer.release(event) is :on_board(point) {
+    if pointer.release(event) is some(point) {
       sight = picture.sight(:unrolled, @canvas.boldness)
       inspection.open_near(point, pointer.reach_of(event), sight)
     }
